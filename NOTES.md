@@ -1,0 +1,23 @@
+# Notes
+
+## Open questions
+SPEC.md is a brief, so these were decided here. Each is the owner's to change.
+
+- **Which file format?** None is named, so the program has its own (README.md). It can't rearrange
+  HDF5, NetCDF or any other existing format.
+- **How do readers fetch?** One request at a time, with read-ahead, and with a cache that lasts for
+  one example. A reader that fetches aligned blocks, or several ranges at once, would see other
+  counts.
+- **What is the allowance measured against?** The file that's given. Copies from an earlier run are
+  ordinary records to a later one, so always rearrange the original.
+
+## Rules that must always hold
+1. Every lookup returns exactly the same value from the new file, whether or not it was among the
+   examples. One that found nothing still finds nothing.
+2. The examples, taken together, never need more round trips than they did before.
+3. The file never grows by more than the allowance.
+4. A writable record is never duplicated, so a change to it is seen by every path that leads to it.
+5. Only small records are duplicated, and no record is lost.
+6. A damaged input is refused, and a run that fails never leaves half a file or harms an input.
+
+## Other rules
