@@ -1,0 +1,95 @@
+// One record of a file, as bytes. Numbers are little-endian.
+//
+//   1 byte     'R' if it's read-only, or 'W' if it's writable
+//   4 bytes    how many links it has
+//   4 bytes    the total size of their names
+//   4 bytes    the size of its value
+//   8 a link   the offset in the file of the record that the link leads to
+//   4 a link   where the link's name ends, counted from the start of the names
+//   the names, in ascending order of their bytes
+//   the value
+
+must not panic
+
+// The first four fields, which tell a reader how long the record is.
+pub const head_size = 13
+pub const target_size = 8
+const name_end_size = 4
+
+pub data Record {
+  is_writable: Bool,
+  size: Size,
+  link_count: u32,
+  targets: [u8],
+  name_ends: [u8],
+  names: [u8],
+  value: [u8],
+}
+
+// Returns none unless a whole record starts at this offset.
+pub fn at(bytes: [u8], offset: Int) -> Record? {
+  if not 0 <= offset <= bytes.size - head_size { return none }
+  kind = bytes[offset]
+  if kind != 'R' and kind != 'W' { return none }
+
+  link_count = bytes.load_le32(offset + 1)
+  targets_at = offset + head_size
+  name_ends_at = targets_at + target_size * Int(link_count)
+  names_at = name_ends_at + name_end_size * Int(link_count)
+  value_at = names_at + bytes.load_le32(offset + 5)
+  end = value_at + bytes.load_le32(offset + 9)
+  if end > bytes.size { return none }
+
+  Record {
+    is_writable: kind == 'W',
+    size: end - offset,
+    link_count,
+    targets: bytes[targets_at..name_ends_at],
+    name_ends: bytes[name_ends_at..names_at],
+    names: bytes[names_at..value_at],
+    value: bytes[value_at..end],
+  }
+}
+
+// Returns the offset that a link leads to, or none if no file could be that long.
+pub fn Record.target(self, link: u32) -> Size? {
+  Size.of(try @targets.le_i64(target_size * Int(link)))
+}
+
+// Returns the number of the link that has this name.
+pub fn Record.find(self, name: [u8]) -> u32? { find_name(@name_ends, @names, @link_count, name) }
+
+// Whether the names fill their space, with none empty, repeated or out of order.
+pub fn Record.has_ordered_names(self) -> Bool {
+  var previous = @names[..0], total = 0
+  for link in 0..@link_count {
+    name = name_at(@name_ends, @names, link) else return false
+    if not previous.less(name) { return false }
+    previous = name
+    total += name.size
+  }
+
+  total == @names.size
+}
+
+fn name_at(name_ends: [u8], names: [u8], link: u32) -> [u8]? {
+  end_at = name_end_size * Int(link)
+  start = if link == 0 { 0 } else { try name_ends.le32(end_at - name_end_size) }
+  names.slice(start, try name_ends.le32(end_at))
+}
+
+fn find_name(name_ends: [u8], names: [u8], count: u32, wanted: [u8]) -> u32? {
+  var low = u32(0), high = count
+  while low < high {
+    middle = low + (high - low) / 2
+    name = try name_at(name_ends, names, middle)
+    if name == wanted { return middle }
+    if name.less(wanted) { low = middle + 1 } else { high = middle }
+  }
+
+  none
+}
+
+pub fn size_of(link_count: u32, names_size: u32, value_size: u32) -> Size {
+  head_size + (target_size + name_end_size) * Int(link_count) + names_size + value_size
+}
