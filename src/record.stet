@@ -13,7 +13,7 @@ must not panic
 
 // The first four fields, which tell a reader how long the record is.
 pub const head_size = 13
-pub const target_size = 8
+const target_size = 8
 const name_end_size = 4
 
 pub data Record {
@@ -90,6 +90,30 @@ fn find_name(name_ends: [u8], names: [u8], count: u32, wanted: [u8]) -> u32? {
   none
 }
 
-pub fn size_of(link_count: u32, names_size: u32, value_size: u32) -> Size {
-  head_size + (target_size + name_end_size) * Int(link_count) + names_size + value_size
+pub data Link { name: [u8], target: Size }
+pub data TooLarge {}
+
+// Appends a record. Its links have to be in order of their names.
+pub fn write(edit out: List<u8>, is_writable: Bool, links: [Link], value: [u8]) fails TooLarge {
+  var names = List<u8>(), name_ends = List<u8>()
+  for link in links {
+    names.extend(link.name)
+    name_ends.put_le32(length(names.size))
+  }
+
+  out.push(if is_writable { 'W' } else { 'R' })
+  for size in [links.size, names.size, value.size] { out.put_le32(length(size)) }
+  for link in links { out.put_le64(u64(link.target)) }
+  out.extend(name_ends)
+  out.extend(names)
+  out.extend(value)
+}
+
+fn length(size: Size) -> u32 fails TooLarge { u32.of(size) else fail TooLarge {} }
+
+// Points a link of the record at this offset somewhere else.
+pub fn set_target(edit bytes: [u8], offset: Size, link: u32, target: Size) {
+  require offset + head_size + target_size * (Int(link) + 1) <= bytes.size
+
+  bytes.store_le64(offset + head_size + target_size * Int(link), u64(target))
 }
