@@ -8,7 +8,8 @@ const records = """
   """
 
 fn with_tool(scene: fn()) {
-  files = [("records", records.bytes), ("notes", "not a listing".bytes)]
+  packed = listing.pack(records) catch e { panic("{e}") }
+  files = [("records", records.bytes), ("file", packed[..]), ("notes", "not a listing".bytes)]
   scenarios.run(main, autostart: false, files: files, scene)
 }
 
@@ -36,4 +37,15 @@ test "pack says why it can't, and writes nothing" with scenarios {
 
 test "whatever fails, pack leaves the old output or the new" with scenarios {
   with_tool(() => check_all_or_nothing("pack records -o notes"))
+}
+
+test "get prints a value exactly, or says why it can't" with scenarios {
+  with_tool(() => {
+    expect run_command("get file /sea%20ice") == CommandResult { stdout: "2 m" }
+    expect run_command("get file '/sea ice/'") == CommandResult { stdout: "2 m" }
+    expect run_command("get file /") == CommandResult {}
+    expect run_command("get file /log/x") == refusal(1, "there's nothing at /log/x")
+    expect run_command("get file log") == refusal(2, lookup.path_rule)
+    expect run_command("get notes /") == refusal(2, "notes: it isn't a file of linked records")
+  })
 }

@@ -61,15 +61,15 @@ pub fn Record.find(self, name: [u8]) -> u32? { find_name(@name_ends, @names, @li
 
 // Whether the names fill their space, with none empty, repeated or out of order.
 pub fn Record.has_ordered_names(self) -> Bool {
-  var previous = @names[..0], total = 0
+  var previous = @names[..0]
   for link in 0..@link_count {
     name = name_at(@name_ends, @names, link) else return false
     if not previous.less(name) { return false }
     previous = name
-    total += name.size
   }
 
-  total == @names.size
+  end = if @link_count == 0 { 0 } else { @name_ends.le32(@name_ends.size - name_end_size) }
+  end is some(last) and last == @names.size
 }
 
 fn name_at(name_ends: [u8], names: [u8], link: u32) -> [u8]? {

@@ -7,4 +7,4 @@ cat > records <<'END'
 {"id": "ice", "text": "2 m"}
 END
 "$PROGRAM" pack records -o file
-test "$(wc -c < file)" -eq 68
+test "$("$PROGRAM" get file /ice)" = "2 m"

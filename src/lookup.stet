@@ -1,0 +1,48 @@
+// What a reader gets from a file. This works on the bytes alone, as a remote reader has to.
+
+import ./file
+import ./record
+
+// The names of the links to follow from the root.
+pub type Route = List<List<u8>>
+
+pub const path_rule = "a path has to start with /, and have two hex digits after each %"
+
+// Reads a path such as "/halley/sea%20ice".
+pub fn parse_route(path: [u8]) -> Route? {
+  var route = Route()
+  for name in (try path.strip_prefix("/")).split('/') {
+    if not name.is_empty() { route.push(try name.percent_decode()) }
+  }
+
+  route
+}
+
+// Returns where the named link of the record at this offset leads.
+pub fn follow(bytes: [u8], offset: Size, name: [u8]) -> Size? {
+  found = try record.at(bytes, offset)
+  found.target(try found.find(name))
+}
+
+// The offset of the record that a route ends at, or none if one of its links is missing.
+pub spec fn place(bytes: [u8], route: [List<u8>]) -> Size? {
+  name = route.last() else return file.root_offset(bytes)
+  follow(bytes, try place(bytes, route[..route.size - 1]), name)
+}
+
+pub fn locate(bytes: [u8], route: [List<u8>]) -> Size? {
+  claim result == place(bytes, route)
+
+  var offset = file.root_offset(bytes)
+  for done, name in route {
+    invariant offset == place(bytes, route[..done])
+
+    if offset is some(here) { offset = follow(bytes, here, name) }
+  }
+
+  offset
+}
+
+pub fn value(bytes: [u8], route: [List<u8>]) -> [u8]? {
+  (try record.at(bytes, try locate(bytes, route))).value
+}
