@@ -2,21 +2,32 @@
 
 import cli
 import io
+import settings
 import system
+import ./examples { Example }
 import ./file { File }
 import ./listing
 import ./lookup
+import ./requests { Window }
 
 // Reorders the linked records in a file, so that readers on a slow link need fewer round trips.
 type Command =
-  | pack(listing: cli.File, Pack)    // make a file from a listing of records
+  | pack(listing: cli.File, Pack)  // make a file from a listing of records
   | get(file: cli.File, path: Text)  // print the value at a path, such as /halley/2026
+  | count(file: cli.File, examples: cli.File, Count)  // count the requests that examples need
 
 data Pack {
   out: cli.File,  // where to write the file
 }
 
+data Count {
+  window: Text = default_window,  // how many bytes a reader asks for at once
+}
+
+const default_window = "16K"
+
 Command is cli.Cli
+Count is cli.Cli { window as "--window SIZE" }
 Pack is cli.Cli { out as "-o --out FILE" }
 
 // Why a run ended early, with its exit code.
@@ -32,6 +43,22 @@ fn read(source: cli.File) -> List<u8> fails Stop {
 
 fn parse(source: cli.File, bytes: [u8]) -> File fails Stop {
   file.parse(bytes) catch damage { fail bad_input(source, "{damage}") }
+}
+
+fn read_examples(source: cli.File) -> List<Example> fails Stop {
+  examples.parse(read(source)) catch examples.BadPath(bad) {
+    fail bad_input(source, "line {bad.line}: {lookup.path_rule}")
+  }
+}
+
+fn parse_size(option: Str, text: Str) -> Size fails Stop {
+  if settings.SizeBase.binary.parse_size(text) is some(size) and size <= 1 << 56 { return size }
+  fail Stop { code: 2, message: "{option} has to be a size, such as 4096, 64K or 2M" }
+}
+
+fn parse_window(text: Str) -> Window fails Stop {
+  Window.of(parse_size("--window", text))
+    else fail Stop { code: 2, message: "--window has to be at least 1" }
 }
 
 fn print(output: [u8]) fails Stop {
@@ -69,10 +96,18 @@ fn run_get(source: cli.File, path: Str) fails Stop {
   print(value)
 }
 
+fn run_count(source: cli.File, examples_source: cli.File, options: Count) fails Stop {
+  window = parse_window(options.window)
+  bytes = read(source)
+  counts = requests.for_each(parse(source, bytes).bytes, read_examples(examples_source), window)
+  print("{counts.sum().with_noun("request")} for {counts.size.with_noun("example")}\n")
+}
+
 fn run(command: Command) fails Stop {
   match command {
     :pack(source, options) => run_pack(source, options)
     :get(source, path) => run_get(source, path)
+    :count(source, examples_source, options) => run_count(source, examples_source, options)
   }
 }
 

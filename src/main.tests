@@ -9,7 +9,12 @@ const records = """
 
 fn with_tool(scene: fn()) {
   packed = listing.pack(records) catch e { panic("{e}") }
-  files = [("records", records.bytes), ("file", packed[..]), ("notes", "not a listing".bytes)]
+  files = [
+    ("records", records.bytes),
+    ("file", packed[..]),
+    ("notes", "not a listing".bytes),
+    ("wanted", "/sea%20ice\n/sea%20ice /nothing\n".bytes),
+  ]
   scenarios.run(main, autostart: false, files: files, scene)
 }
 
@@ -47,5 +52,18 @@ test "get prints a value exactly, or says why it can't" with scenarios {
     expect run_command("get file /log/x") == refusal(1, "there's nothing at /log/x")
     expect run_command("get file log") == refusal(2, lookup.path_rule)
     expect run_command("get notes /") == refusal(2, "notes: it isn't a file of linked records")
+  })
+}
+
+test "count adds up the examples' requests" with scenarios {
+  with_tool(() => {
+    expect run_command("count file wanted")
+      == CommandResult { stdout: "2 requests for 2 examples\n" }
+    expect run_command("count file wanted --window 0.09K").stdout == "4 requests for 2 examples\n"
+    expect run_command("count file notes") == refusal(2, "notes: line 1: {lookup.path_rule}")
+    expect run_command("count file wanted --window 0")
+      == refusal(2, "--window has to be at least 1")
+    expect run_command("count file wanted --window wide")
+      == refusal(2, "--window has to be a size, such as 4096, 64K or 2M")
   })
 }

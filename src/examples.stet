@@ -1,0 +1,31 @@
+// Examples of what readers look up.
+
+import ./lookup { Route }
+
+// What one reader looks up, in order. It starts with an empty cache, and keeps all that it fetches.
+pub data Example { routes: List<Route> }
+pub data BadPath { line: Size }
+
+// Each line is an example, with spaces between its paths. A word that starts with # begins a
+// comment.
+pub fn parse(text: [u8]) -> List<Example> fails BadPath {
+  var examples = List<Example>()
+  for index, line in text.lines() {
+    var routes = List<Route>()
+    for word in line.words() {
+      if word.starts_with("#") { break }
+      routes.push(lookup.parse_route(word) else fail BadPath { line: index + 1 })
+    }
+
+    if not routes.is_empty() { examples.push(Example { routes }) }
+  }
+
+  examples
+}
+
+test "each line with a path is an example" {
+  found = parse("# note\n/a/b\t/ # /c\r\n\n /d#e")
+  expect found.map(example => example.routes.map(route => route.size)) == [[2, 0], [1]]
+  expect found[1].routes[0] == [copy "d#e".bytes]
+  expect parse("/a\n/b c") fails BadPath { line: 2 }
+}
