@@ -1,8 +1,11 @@
 // Files and lookups for the other modules' tests.
 import json
 import random
+import ./examples { Example }
+import ./file
 import ./listing
 import ./lookup { Route }
+import ./traffic { Traffic }
 
 // A record, whose links are named "0", "1" and so on. The first one in a list is the root.
 pub data Node { links: List<Int> = [], padding: Size = 0, is_writable: Bool = false }
@@ -66,4 +69,19 @@ pub fn random_links(edit rng: random.Rng, nodes: [Node]) -> List<Int> {
 
   if rng.chance(0.1) { links.push(99) }
   links
+}
+
+pub fn random_examples(edit rng: random.Rng, nodes: [Node]) -> List<Example> {
+  var found = List<Example>()
+  for _ in 0..rng.below(30) {
+    var routes = List<Route>()
+    for _ in 0..1 + rng.below(3) { routes.push(route(random_links(edit rng, nodes))) }
+    found.push(Example { routes })
+  }
+
+  found
+}
+
+pub fn traffic_of(nodes: [Node], lines: Str) -> Traffic {
+  Traffic(file.parse(pack(nodes)), examples.parse(lines))
 }

@@ -1,0 +1,76 @@
+// The part of a file that the examples read, which is all that the planner looks at.
+
+import graph { Graph }
+import parallel
+import ./examples { Example }
+import ./file { File, Id }
+import ./lookup { Route }
+
+// A record that some example reads. Nodes are numbered in the order that they're first read.
+pub type Node = Size
+pub const root: Node = 0
+
+// The nodes that one path passes, after the root.
+pub type Walk = List<Node>
+
+pub data Traffic {
+  examples: List<List<Walk>>,
+  // The rest are by node.
+  ids: List<Id>,
+  sizes: List<Size>,
+  readers: List<Size>,  // how many examples read it
+}
+
+pub fn Traffic.new(source: File, examples: [Example]) -> Traffic {
+  var walks = parallel.map(examples, example => example.routes.map(route => passed(source, route)))
+  var ids: List<Id> = [source.root], readers: List<Size> = [examples.size]
+  var nodes = List<Node?>.filled(source.count(), none), last_reader: List<Size?> = [none]
+  nodes[source.root] = root
+  for reader, edit example in walks {
+    for edit walk in example {
+      for edit step in walk {
+        node = nodes[step] else ids.size
+        if node == ids.size {
+          nodes[step] = node
+          ids.push(step)
+          readers.push(0)
+          last_reader.push(none)
+        }
+
+        if node != root and last_reader[node] != reader { readers[node] += 1 }
+        last_reader[node] = reader
+        step = node
+      }
+    }
+  }
+
+  Traffic { examples: walks, sizes: ids.map(id => source.size_of(id)), ids, readers }
+}
+
+fn passed(source: File, route: Route) -> List<Id> {
+  var ids = List<Id>(), here = source.root
+  for name in route {
+    here = source.links(here)[source.record(here).find(name) else break]
+    ids.push(here)
+  }
+
+  ids
+}
+
+// A node's parent in this tree is the nearest node that every way to it passes. So whoever reads a
+// node has already read its parent, which has a lower number.
+pub fn Traffic.dominator_tree(self) -> Graph {
+  var links = Set<(Int, Int)>()
+  for example in @examples {
+    for walk in example {
+      var from = root
+      for node in walk {
+        _ = links.add((from, node))
+        from = node
+      }
+    }
+  }
+
+  followed = Graph.from_edges(@ids.size, links.keys()) else panic("over 2^30 links are followed")
+  followed.dominators(root).tree
+}
