@@ -1,0 +1,60 @@
+// Rearranges a file, and answers for the rules in NOTES.md.
+
+import ./audit
+import ./examples { Example }
+import ./file { File }
+import ./lookup { Route }
+import ./planner { Limits }
+import ./requests
+
+pub data Arranged {
+  bytes: List<u8>,
+  copies: Size,
+  // The requests that each example takes.
+  before: List<Size>,
+  after: List<Size>,
+}
+
+// Returns the file as it was, unless it finds an arrangement that needs fewer requests.
+pub fn arrange(source: File, examples: [Example], limits: Limits) -> Arranged {
+  // Every lookup returns the same value, or nothing from both files.
+  claim every route: Route {
+    lookup.value(result.bytes, route) == lookup.value(source.bytes, route)
+  }
+
+  // The counts are those of the two files, and their total doesn't rise.
+  claim result.before == requests.for_each(source.bytes, examples, limits.window)
+  claim result.after == requests.for_each(result.bytes, examples, limits.window)
+  claim result.after.sum() <= result.before.sum()
+
+  claim result.bytes.size <= source.bytes.size + limits.allowance
+
+  // No two readers of a writable or large record end up with different copies of it.
+  claim every first: Route {
+    every second: Route {
+      audit.stays_single(source.bytes, result.bytes, first, second, limits.copy_limit)
+    }
+  }
+
+  before = requests.for_each(source.bytes, examples, limits.window)
+  written = planner.plan(source, examples, limits).write(source)
+  if written.bytes.size > source.bytes.size + limits.allowance {
+    panic("the planner went over the allowance")
+  }
+
+  if not audit.is_faithful(source.bytes, written.bytes, written.origins, limits.copy_limit) {
+    panic("the new file failed its audit")
+  }
+
+  after = requests.for_each(written.bytes, examples, limits.window)
+  if after.sum() >= before.sum() {
+    return Arranged { bytes: source.bytes, copies: 0, before, after: before }
+  }
+
+  Arranged {
+    copies: written.origins.size - source.count(),
+    bytes: take written.bytes,
+    before,
+    after,
+  }
+}
