@@ -4,17 +4,28 @@ import cli
 import io
 import settings
 import system
+import ./arrange
 import ./examples { Example }
 import ./file { File }
 import ./listing
 import ./lookup
+import ./planner { Limits }
+import ./report
 import ./requests { Window }
 
 // Reorders the linked records in a file, so that readers on a slow link need fewer round trips.
 type Command =
+  | arrange(file: cli.File, examples: cli.File, Arrange)  // write a file that needs fewer requests
   | pack(listing: cli.File, Pack)  // make a file from a listing of records
   | get(file: cli.File, path: Text)  // print the value at a path, such as /halley/2026
   | count(file: cli.File, examples: cli.File, Count)  // count the requests that examples need
+
+data Arrange {
+  out: cli.File,                  // where to write the new file
+  window: Text = default_window,  // how many bytes a reader asks for at once
+  allowance: Text = "0",          // how many bytes copies of records may add
+  copy_limit: Text = "1K",        // the size of the largest record that may be copied
+}
 
 data Pack {
   out: cli.File,  // where to write the file
@@ -27,6 +38,14 @@ data Count {
 const default_window = "16K"
 
 Command is cli.Cli
+
+Arrange is cli.Cli {
+  out as "-o --out FILE"
+  window as "--window SIZE"
+  allowance as "--allowance SIZE"
+  copy_limit as "--copy-limit SIZE"
+}
+
 Count is cli.Cli { window as "--window SIZE" }
 Pack is cli.Cli { out as "-o --out FILE" }
 
@@ -79,6 +98,26 @@ fn save(out: cli.File, bytes: [u8]) fails Stop {
   io.save(out.path(), bytes) catch e { fail Stop { code: 3, message: e.unquoted() } }
 }
 
+fn run_arrange(source: cli.File, examples_source: cli.File, options: Arrange) fails Stop {
+  // What's saved is what `arrange` returned, so its claims are about the file on the disk.
+  claim before io.save(_, saved, _) {
+    any arrange.arrange(_, _, _) returned arranged { saved == arranged.bytes }
+  }
+
+  limits = Limits {
+    window: parse_window(options.window),
+    allowance: parse_size("--allowance", options.allowance),
+    copy_limit: parse_size("--copy-limit", options.copy_limit),
+  }
+
+  refuse_to_replace(source, options.out)
+  refuse_to_replace(examples_source, options.out)
+  bytes = read(source)
+  arranged = arrange.arrange(parse(source, bytes), read_examples(examples_source), limits)
+  save(options.out, arranged.bytes)
+  print(report.text(arranged, bytes.size, limits))
+}
+
 fn run_pack(source: cli.File, options: Pack) fails Stop {
   refuse_to_replace(source, options.out)
   bytes = listing.pack(read(source)) catch listing.Mistake(e) { fail bad_input(source, "{e}") }
@@ -105,6 +144,7 @@ fn run_count(source: cli.File, examples_source: cli.File, options: Count) fails 
 
 fn run(command: Command) fails Stop {
   match command {
+    :arrange(source, examples_source, options) => run_arrange(source, examples_source, options)
     :pack(source, options) => run_pack(source, options)
     :get(source, path) => run_get(source, path)
     :count(source, examples_source, options) => run_count(source, examples_source, options)

@@ -1,5 +1,7 @@
 // These tests run the real main on a simulated machine.
-import server/scenarios { CommandResult, check_all_or_nothing, read_file_bytes, run_command }
+import server/scenarios {
+  CommandResult, check_all_or_nothing, check_concurrent, read_file_bytes, run_command,
+}
 
 const records = """
   \{"id": "root", "links": \{"sea ice": "ice", "log": "log"}}
@@ -66,4 +68,65 @@ test "count adds up the examples' requests" with scenarios {
     expect run_command("count file wanted --window wide")
       == refusal(2, "--window has to be a size, such as 4096, 64K or 2M")
   })
+}
+
+test "arrange writes a file with the same values, and compares the requests" with scenarios {
+  with_tool(() => {
+    report = """
+                         before  after
+      requests                4      2
+      per example          2.00   1.00
+      slowest example         2      1
+      bytes in the file     108    108
+
+      Examples: 2 faster, 0 slower, 0 the same.
+      Copies: 0, using 0 of the 1,024 bytes allowed.
+
+      """
+    expect run_command("arrange file wanted -o new --window 92 --allowance 1K")
+      == CommandResult { stdout: report }
+    expect run_command("count new wanted --window 92").stdout == "2 requests for 2 examples\n"
+    expect run_command("get new /sea%20ice").stdout == "2 m"
+    expect run_command("get new /log").stdout == "all well"
+  })
+}
+
+test "arrange says so when it can't do better" with scenarios {
+  with_tool(() => {
+    expect run_command("arrange file wanted -o new").stdout.ends_with("the same as the old.\n")
+    expect read_file_bytes("new") == read_file_bytes("file")
+  })
+}
+
+test "arrange says why it can't, and writes nothing" with scenarios {
+  with_tool(() => {
+    expect run_command("arrange notes wanted -o new")
+      == refusal(2, "notes: it isn't a file of linked records")
+    expect run_command("arrange file notes -o new")
+      == refusal(2, "notes: line 1: {lookup.path_rule}")
+    expect run_command("arrange file wanted -o new --allowance=-1")
+      == refusal(2, "--allowance has to be a size, such as 4096, 64K or 2M")
+    expect read_file_bytes("new") is none
+
+    input = each("file", "wanted")
+    expect run_command("arrange file wanted -o {input}")
+      == refusal(2, "{input}: the output would replace this input")
+  })
+}
+
+test "whatever fails, arrange leaves the old output or the new" with scenarios {
+  with_tool(() => check_all_or_nothing("arrange file wanted -o notes --window 92"))
+}
+
+table Concurrent | arguments: Str {
+  arrange        | "arrange file wanted -o notes --window 92"
+  pack           | "pack records -o notes"
+  count          | "count notes wanted --window 92"
+}
+
+test "two commands at once act as if one ran after the other" (
+  first: Concurrent,
+  second: Concurrent,
+) with scenarios {
+  with_tool(() => check_concurrent(first.arguments, second.arguments))
 }

@@ -1,0 +1,62 @@
+// Compares the requests before and after, for a person to read.
+
+import unicode
+import ./arrange { Arranged }
+import ./planner { Limits }
+
+pub fn text(arranged: Arranged, old_size: Size, limits: Limits) -> Text {
+  (before, after) = (arranged.before[..], arranged.after[..])
+  var fewer = 0, more = 0
+  for example, count in before {
+    if after[example] < count { fewer += 1 }
+    if after[example] > count { more += 1 }
+  }
+
+  rows: List<List<Text>> = [
+    ["", "before", "after"],
+    ["requests", before.sum().with_commas(), after.sum().with_commas()],
+    ["per example", mean(before), mean(after)],
+    ["slowest example", slowest(before), slowest(after)],
+    ["bytes in the file", old_size.with_commas(), arranged.bytes.size.with_commas()],
+  ]
+
+  var report = unicode.format_table(rows, [:left, :right, :right])
+  report.add("\nExamples: {fewer.with_commas()} faster, {more.with_commas()} slower, ")
+  report.add("{(before.size - fewer - more).with_commas()} the same.\n")
+  if after == before {
+    report.add("No better arrangement was found, so the new file is the same as the old.\n")
+  } else {
+    added = arranged.bytes.size - old_size
+    report.add("Copies: {arranged.copies.with_commas()}, using {added.with_commas()} of the ")
+    report.add("{limits.allowance.with_noun("byte")} allowed.\n")
+  }
+
+  report
+}
+
+fn mean(counts: [Size]) -> Text {
+  if counts.is_empty() { "-" } else { (F64(counts.sum()) / F64(counts.size)).to_fixed(2) }
+}
+
+fn slowest(counts: [Size]) -> Text { (counts.max() else return "-").with_commas() }
+
+test "an example that got slower is owned up to" {
+  arranged = Arranged {
+    bytes: List.filled(1100, u8(0)),
+    copies: 2,
+    before: [1000, 2, 3],
+    after: [4, 3, 3],
+  }
+
+  expect text(arranged, 1000, Limits { window: 100, allowance: 2048, copy_limit: 50 }) == """
+                       before  after
+    requests            1,005     10
+    per example        335.00   3.33
+    slowest example     1,000      4
+    bytes in the file   1,000  1,100
+
+    Examples: 1 faster, 1 slower, 1 the same.
+    Copies: 2, using 100 of the 2,048 bytes allowed.
+
+    """
+}
