@@ -4,6 +4,7 @@ import ./examples { Example }
 import ./file { File }
 import ./groups
 import ./layout { Layout, Page }
+import ./paging { Paging }
 import ./requests { Window }
 import ./traffic { Traffic }
 
@@ -15,7 +16,9 @@ pub data Limits {
 
 pub fn plan(source: File, examples: [Example], limits: Limits) -> Layout {
   read = Traffic(source, examples)
-  grouped =
-    groups.split(read, read.dominator_tree(), limits.window - file.header_size, limits.window)
-  Layout(source, grouped.map(group => Page { originals: group.map(node => read.ids[node]) }))
+  window = limits.window
+  grouped = groups.split(read, read.dominator_tree(), window - file.header_size, window)
+  paged = Paging(read, grouped.map(group => Page { originals: group })).merged(read, window, window)
+  Layout(source, paged.ordered(read)
+    .map(page => Page { originals: page.originals.map(node => read.ids[node]) }))
 }

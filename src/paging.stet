@@ -1,0 +1,131 @@
+// Puts groups side by side when readers go from one to the other, even if no link joins them.
+
+import graph { UnionFind }
+import ./file
+import ./layout { Page }
+import ./traffic { Node, Traffic }
+
+// Every reader starts with the first page, which has the root and comes after the header.
+pub const root_page: Size = 0
+
+// The pages hold nodes, and not records' ids.
+pub type Paging {
+  pub readonly pages: List<Page>,
+  pub readonly sizes: List<Size>,  // by page
+  homes: List<Size>,               // the page of each node's original
+}
+
+pub fn Paging.new(traffic: Traffic, take pages: List<Page>) -> Paging {
+  var homes = List<Size>.filled(traffic.ids.size, 0)
+  for number, page in pages {
+    for node in page.originals { homes[node] = number }
+  }
+
+  var sizes: List<Size> = pages.map(page => page.originals.sum(node => traffic.sizes[node]))
+  sizes[root_page] += file.header_size
+  Paging { pages, sizes, homes }
+}
+
+// The page that a link to this node leads to.
+pub fn Paging.target(self, node: Node) -> Size { @homes[node] }
+
+// How many readers would save a request if one page came along with another.
+data Succession { from: Size, to: Size, readers: Int }
+
+// A reader that needs a new page could have had it with the last one that it fetched, or with the
+// one that links to it. The result has those that save the most for their size first.
+fn Paging.successions(self, traffic: Traffic) -> List<Succession> {
+  var counts = Map<(Size, Size), Int>(), last_reader = List<Size?>.filled(@pages.size, none)
+  for reader, example in traffic.examples {
+    last_reader[root_page] = reader
+    var last_fetched = root_page
+    for walk in example {
+      var here = root_page
+      for node in walk {
+        next = @target(node)
+        if last_reader[next] != reader {
+          last_reader[next] = reader
+          counts.increment((last_fetched, next))
+          if here != last_fetched { counts.increment((here, next)) }
+          last_fetched = next
+        }
+
+        here = next
+      }
+    }
+  }
+
+  var found = counts.map(((from, to), readers) => Succession { from, to, readers })
+  found.sort_by(each => -F64(each.readers) / F64(@sizes[each.to]))
+  found
+}
+
+// Joins pages while the result fits in the capacity, or in the window if it has the root.
+pub fn Paging.merged(self, traffic: Traffic, capacity: Int, window: Int) -> Paging {
+  var runs = Runs(@sizes)
+  for succession in @successions(traffic) {
+    (front, back) = (runs.of(succession.from), runs.of(succession.to))
+    limit = if front.first == root_page { window } else { capacity }
+    if back.first != root_page and front.size + back.size <= limit { runs.join(front, back) }
+  }
+
+  merged =
+    runs.in_order().map(run => Page { originals: run.flat_map(page => @pages[page].originals) })
+  Paging(traffic, merged)
+}
+
+// Orders the pages so that a request that runs past the end of one brings the start of a likely
+// next.
+pub fn Paging.ordered(self, traffic: Traffic) -> List<Page> {
+  var runs = Runs(@sizes)
+  for succession in @successions(traffic) {
+    (front, back) = (runs.of(succession.from), runs.of(succession.to))
+    if front.last == succession.from and back.first == succession.to { runs.join(front, back) }
+  }
+
+  runs.in_order().flat_map(run => run.map(page => @pages[page]))
+}
+
+// Pages that have been joined end to end.
+data Run { first: Size, last: Size, size: Size }
+
+type Runs {
+  sets: UnionFind,
+  by_leader: List<Run>,
+  next: List<Size?>,  // by page
+}
+
+fn Runs.new(sizes: [Size]) -> Runs {
+  Runs {
+    sets: UnionFind.new(),
+    by_leader: List.filled_by(sizes.size, page => Run {
+      first: page,
+      last: page,
+      size: sizes[page],
+    }),
+    next: List.filled(sizes.size, none),
+  }
+}
+
+fn Runs.of(edit self, page: Size) -> Run { @by_leader[@sets.find(page)] }
+
+// Does nothing if they're the same run.
+fn Runs.join(edit self, front: Run, back: Run) {
+  if not @sets.union(front.first, back.first) { return }
+  @next[front.last] = back.first
+  leader = @sets.find(front.first)
+  @by_leader[leader] = Run { first: front.first, last: back.last, size: front.size + back.size }
+}
+
+// Each run's pages, with the runs in order of their first pages.
+fn Runs.in_order(edit self) -> List<List<Size>> {
+  var runs = List<List<Size>>()
+  for first in 0..@next.size {
+    if @of(first).first != first { continue }
+    var pages: List<Size> = [first]
+    while @next[pages[pages.size - 1]] is some(page) { pages.push(page) }
+    runs.push(pages)
+  }
+
+  runs
+}
