@@ -13,9 +13,11 @@ pub type Paging {
   pub readonly pages: List<Page>,
   pub readonly sizes: List<Size>,  // by page
   homes: List<Size>,               // the page of each node's original
+  copies: Set<(Size, Node)>,       // each copy's page and node
 }
 
-pub fn Paging.new(traffic: Traffic, take pages: List<Page>) -> Paging {
+pub fn Paging.new(traffic: Traffic, groups: [List<Node>]) -> Paging {
+  pages = groups.map(group => Page { originals: group })
   var homes = List<Size>.filled(traffic.ids.size, 0)
   for number, page in pages {
     for node in page.originals { homes[node] = number }
@@ -23,11 +25,21 @@ pub fn Paging.new(traffic: Traffic, take pages: List<Page>) -> Paging {
 
   var sizes: List<Size> = pages.map(page => page.originals.sum(node => traffic.sizes[node]))
   sizes[root_page] += file.header_size
-  Paging { pages, sizes, homes }
+  Paging { pages, sizes, homes, copies: Set() }
 }
 
-// The page that a link to this node leads to.
-pub fn Paging.target(self, node: Node) -> Size { @homes[node] }
+// The page that a link to this node leads to, from this page.
+pub fn Paging.target(self, from: Size, node: Node) -> Size {
+  if @copies.has((from, node)) { from } else { @homes[node] }
+}
+
+pub fn Paging.add_copy(edit self, traffic: Traffic, page: Size, node: Node) {
+  require @target(page, node) != page
+
+  _ = @copies.add((page, node))
+  @pages[page].copies.push(node)
+  @sizes[page] += traffic.sizes[node]
+}
 
 // How many readers would save a request if one page came along with another.
 data Succession { from: Size, to: Size, readers: Int }
@@ -42,7 +54,7 @@ fn Paging.successions(self, traffic: Traffic) -> List<Succession> {
     for walk in example {
       var here = root_page
       for node in walk {
-        next = @target(node)
+        next = @target(here, node)
         if last_reader[next] != reader {
           last_reader[next] = reader
           counts.increment((last_fetched, next))
@@ -60,7 +72,8 @@ fn Paging.successions(self, traffic: Traffic) -> List<Succession> {
   found
 }
 
-// Joins pages while the result fits in the capacity, or in the window if it has the root.
+// Joins pages while the result fits in the capacity, or in the window if it has the root. It keeps
+// no copies, so add those afterward.
 pub fn Paging.merged(self, traffic: Traffic, capacity: Int, window: Int) -> Paging {
   var runs = Runs(@sizes)
   for succession in @successions(traffic) {
@@ -69,9 +82,7 @@ pub fn Paging.merged(self, traffic: Traffic, capacity: Int, window: Int) -> Pagi
     if back.first != root_page and front.size + back.size <= limit { runs.join(front, back) }
   }
 
-  merged =
-    runs.in_order().map(run => Page { originals: run.flat_map(page => @pages[page].originals) })
-  Paging(traffic, merged)
+  Paging(traffic, runs.in_order().map(run => run.flat_map(page => @pages[page].originals)))
 }
 
 // Orders the pages so that a request that runs past the end of one brings the start of a likely

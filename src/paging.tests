@@ -9,7 +9,7 @@ fn fan(lines: Str) -> Traffic {
 }
 
 fn one_to_a_page(read: Traffic) -> Paging {
-  Paging(read, List.filled_by(read.ids.size, node => Page { originals: [node] }))
+  Paging(read, List<List<Node>>.filled_by(read.ids.size, node => [node]))
 }
 
 fn ids(read: Traffic, pages: [Page]) -> List<List<Size>> {

@@ -1,11 +1,15 @@
 // Proposes a layout. A mistake here can cost requests, but can't get past the audit.
 
+import graph { Graph }
+import parallel
+import ./audit
+import ./copies
 import ./examples { Example }
 import ./file { File }
 import ./groups
 import ./layout { Layout, Page }
 import ./paging { Paging }
-import ./requests { Window }
+import ./requests { Reader, Window }
 import ./traffic { Traffic }
 
 pub data Limits {
@@ -14,11 +18,81 @@ pub data Limits {
   copy_limit: Size,  // the size of the largest record that may be copied
 }
 
+// How full to make the groups, in eighths of the window. Smaller ones leave room for copies, and
+// give more freedom to merge them. Which is best depends on the file, so each is tried.
+const fillings = [8, 7, 6, 4, 2]
+
+data Proposal { pages: List<Page>, requests: Int, size: Size }
+
 pub fn plan(source: File, examples: [Example], limits: Limits) -> Layout {
   read = Traffic(source, examples)
+  tree = read.dominator_tree()
+  is_candidate = candidates(source, read, limits)
+  proposals = parallel.map(fillings, eighths => {
+    propose(source, read, tree, is_candidate, limits, capacity: limits.window * eighths / 8)
+  })
+
+  Layout(source, best(proposals).pages)
+}
+
+// For each node, whether a copy of it is allowed and might help.
+fn candidates(source: File, read: Traffic, limits: Limits) -> List<Bool> {
+  var is_candidate = read.shared()
+  for node, id in read.ids {
+    is_allowed = audit.may_copy(source.record(id), min(limits.copy_limit, limits.allowance))
+    if not is_allowed { is_candidate[node] = false }
+  }
+
+  is_candidate
+}
+
+// Copies are only kept if they do better than using their room for more merging.
+fn propose(
+  source: File,
+  read: Traffic,
+  tree: Graph,
+  is_candidate: [Bool],
+  limits: Limits,
+  capacity: Int,
+) -> Proposal {
   window = limits.window
-  grouped = groups.split(read, read.dominator_tree(), window - file.header_size, window)
-  paged = Paging(read, grouped.map(group => Page { originals: group })).merged(read, window, window)
-  Layout(source, paged.ordered(read)
-    .map(page => Page { originals: page.originals.map(node => read.ids[node]) }))
+  grouped = Paging(read, groups.split(read, tree, window - file.header_size, capacity))
+  without_copies = finish(source, read, grouped.merged(read, window, window), window)
+  if not is_candidate.has(true) { return without_copies }
+
+  var paged = grouped.merged(read, capacity, window)
+  copies.add(edit paged, read, is_candidate, window, limits.allowance)
+  best([without_copies, finish(source, read, paged, window)])
+}
+
+fn best(proposals: [Proposal]) -> Proposal {
+  proposals.min_by(each => (each.requests, each.size)) else panic("there's always a proposal")
+}
+
+fn finish(source: File, read: Traffic, paged: Paging, window: Window) -> Proposal {
+  pages = paged.ordered(read).map(page => Page {
+    originals: page.originals.map(node => read.ids[node]),
+    copies: page.copies.map(node => read.ids[node]),
+  })
+
+  laid_out = Layout(source, pages)
+  Proposal { pages, requests: predicted_requests(read, laid_out, window), size: laid_out.size }
+}
+
+// Counts the requests without writing the file.
+fn predicted_requests(read: Traffic, laid_out: Layout, window: Window) -> Int {
+  start = laid_out.original(read.ids[traffic.root])
+  read.examples.sum(example => {
+    var reader = Reader(window)
+    reader.read_record(start.offset, read.sizes[traffic.root])
+    for walk in example {
+      var here = start
+      for node in walk {
+        here = laid_out.target(here.page, read.ids[node])
+        reader.read_record(here.offset, read.sizes[node])
+      }
+    }
+
+    reader.requests
+  })
 }

@@ -74,3 +74,25 @@ pub fn Traffic.dominator_tree(self) -> Graph {
   followed = Graph.from_edges(@ids.size, links.keys()) else panic("over 2^30 links are followed")
   followed.dominators(root).tree
 }
+
+// For each node, whether the examples reach it by more than one way. Only then can a copy do what a
+// move can't. The root's left out, since every reader already has it.
+pub fn Traffic.shared(self) -> List<Bool> {
+  var first_parents = List<Node?>.filled(@ids.size, none), is_shared = List.filled(@ids.size, false)
+  for example in @examples {
+    for walk in example {
+      var from = root
+      for node in walk {
+        if first_parents[node] is none { first_parents[node] = from }
+        if node != root and first_parents[node] != from { is_shared[node] = true }
+        from = node
+      }
+    }
+  }
+
+  for node in 1..@ids.size {
+    if first_parents[node] is some(parent) and is_shared[parent] { is_shared[node] = true }
+  }
+
+  is_shared
+}

@@ -14,3 +14,13 @@ test "nodes are the records that are read, and a shared one hangs from where its
   expect found.examples[0][1] == [1, 2, 0, 3] and found.examples[2][0] == [3]
   expect found.dominator_tree().successors(root).sorted() == [1, 2, 3]
 }
+
+test "what lies beyond a shared node is shared too, but a link back to the root shares nothing" {
+  nodes = [
+    samples.Node { links: [1, 2] },
+    samples.Node { links: [2, 0] },
+    samples.Node { links: [3] },
+    samples.Node {},
+  ]
+  expect samples.traffic_of(nodes, "/0/0/0\n/1\n/0/1").shared() == [false, false, true, true]
+}

@@ -1,0 +1,51 @@
+import random
+import ./samples { Node }
+
+// Four branches, which can't share a window of 300 bytes, all lead to one record and on to another.
+// Those two have 28 and 55 bytes, and the root leaves no room for them.
+fn shared_tail(tail: Node) -> List<u8> {
+  samples.pack(
+    [Node { links: [1, 2, 3, 4], padding: 200 }]
+      + List.filled(4, Node { links: [5], padding: 150 })
+      + [Node { links: [6] }, tail]
+  )
+}
+
+// Returns the requests and the bytes added. The branches have 4, 3, 2 and 1 readers.
+fn outcome(tail: Node, allowance: Size, copy_limit: Size = 100) -> (Int, Int) {
+  bytes = shared_tail(tail)
+  source = file.parse(bytes)
+  wanted =
+    examples.parse("/3/0/0\n" + "/2/0/0\n".repeat(2) + "/1/0/0\n".repeat(3) + "/0/0/0\n".repeat(4))
+  written = plan(source, wanted, Limits { window: 300, allowance, copy_limit }).write(source)
+  (requests.for_each(written.bytes, wanted, 300).sum(), written.bytes.size - bytes.size)
+}
+
+test "the originals go with the busiest branch, and the allowance to the next busiest" {
+  tail = Node { padding: 40 }
+  expect outcome(tail, 0) == (26, 0)
+  expect outcome(tail, 82) == (26, 0)
+  expect outcome(tail, 83) == (23, 83)
+  expect outcome(tail, 166) == (21, 166)
+  expect outcome(tail, 10_000) == (20, 249)
+}
+
+test "nothing is copied if readers would still have to fetch a writable or large record" {
+  expect outcome(Node { padding: 40, is_writable: true }, 10_000) == (26, 0)
+  expect outcome(Node { padding: 40 }, 10_000, copy_limit: 54) == (26, 0)
+}
+
+test "the prediction is exact, and an allowance never makes things worse" (seed: u32) {
+  var rng = random.new(seed)
+  nodes = samples.random_nodes(edit rng)
+  wanted = samples.random_examples(edit rng, nodes)
+  limits = Limits { window: 1 + rng.below(500), allowance: rng.below(1000), copy_limit: 200 }
+  bytes = samples.pack(nodes)
+  source = file.parse(bytes)
+  laid_out = plan(source, wanted, limits)
+  count = requests.for_each(laid_out.write(source).bytes, wanted, limits.window).sum()
+  expect predicted_requests(Traffic(source, wanted), laid_out, limits.window) == count
+
+  plain = plan(source, wanted, Limits { ..limits, allowance: 0 }).write(source)
+  expect count <= requests.for_each(plain.bytes, wanted, limits.window).sum()
+}
