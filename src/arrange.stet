@@ -46,15 +46,12 @@ pub fn arrange(source: File, examples: [Example], limits: Limits) -> Arranged {
     panic("the new file failed its audit")
   }
 
+  count =
+    (file.parse(written.bytes) catch damage { panic("the new file is damaged: {damage}") }).count()
   after = requests.for_each(written.bytes, examples, limits.window)
   if after.sum() >= before.sum() {
     return Arranged { bytes: source.bytes, copies: 0, before, after: before }
   }
 
-  Arranged {
-    copies: written.origins.size - source.count(),
-    bytes: take written.bytes,
-    before,
-    after,
-  }
+  Arranged { copies: count - source.count(), bytes: take written.bytes, before, after }
 }

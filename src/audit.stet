@@ -33,7 +33,8 @@ pub fn is_faithful(before: [u8], after: [u8], origins: Map<Size, Size>, copy_lim
   true
 }
 
-// If two routes met at a record that's writable or large, they still meet.
+// If two routes met at a record that's writable or large, they still meet, at one with the same
+// mark.
 pub spec fn stays_single(
   before: [u8],
   after: [u8],
@@ -45,8 +46,9 @@ pub spec fn stays_single(
   met = record.at(before, offset) else return true
   if lookup.place(before, second) != offset { return true }
   if not met.is_writable and met.size <= copy_limit { return true }
-  lookup.place(after, first) is not none
-    and lookup.place(after, first) == lookup.place(after, second)
+  new_offset = lookup.place(after, first) else return false
+  kept = record.at(after, new_offset) else return false
+  lookup.place(after, second) == new_offset and kept.is_writable == met.is_writable
 }
 
 fn stands_for(origins: Map<Size, Size>, new_offset: Size?, old_offset: Size?) -> Bool {
