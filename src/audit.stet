@@ -30,6 +30,12 @@ pub fn is_faithful(before: [u8], after: [u8], origins: Map<Size, Size>, copy_lim
     routes_end_alike(before, after, origins, route)
   }
 
+  prove every first: Route {
+    every second: Route { stays_single(before, after, first, second, copy_limit) }
+  } by {
+    routes_still_meet(before, after, origins, first, second, copy_limit)
+  }
+
   true
 }
 
@@ -81,6 +87,8 @@ fn record_matches(
 }
 
 fn copies_are_allowed(before: [u8], origins: Map<Size, Size>, copy_limit: Size) -> Bool {
+  claim if result { only_small_are_repeated(before, origins, copy_limit) }
+
   var last_written = Map<Size, Size>()
   last_written.reserve(origins.size)
   for offset, origin in origins { last_written[origin] = offset }
@@ -104,4 +112,29 @@ proof fn routes_end_alike(before: [u8], after: [u8], origins: Map<Size, Size>, r
   if route.size > 0 {
     routes_end_alike(before, after, origins, route[..route.size - 1])
   }
+}
+
+spec fn only_small_are_repeated(before: [u8], origins: Map<Size, Size>, copy_limit: Size) -> Bool {
+  every offset, origin in origins {
+    every other, other_origin in origins {
+      if other != offset and other_origin == origin {
+        record.at(before, origin) is some(original) and may_copy(original, copy_limit)
+      }
+    }
+  }
+}
+
+proof fn routes_still_meet(
+  before: [u8],
+  after: [u8],
+  origins: Map<Size, Size>,
+  first: [List<u8>],
+  second: [List<u8>],
+  copy_limit: Size,
+) {
+  require links_match(before, after, origins), only_small_are_repeated(before, origins, copy_limit)
+  claim stays_single(before, after, first, second, copy_limit)
+
+  routes_end_alike(before, after, origins, first)
+  routes_end_alike(before, after, origins, second)
 }
