@@ -1,5 +1,6 @@
 // Examples of what readers look up.
 
+import parallel
 import ./lookup { Route }
 
 // What one reader looks up, in order. It starts with an empty cache, and keeps all that it fetches.
@@ -21,6 +22,13 @@ pub fn parse(text: [u8]) -> List<Example> fails BadPath {
   }
 
   examples
+}
+
+// How many of the paths find nothing in this file.
+pub fn count_missing(bytes: [u8], examples: [Example]) -> Int {
+  parallel
+    .map(examples, example => example.routes.count(route => lookup.locate(bytes, route) is none))
+    .sum()
 }
 
 test "each line with a path is an example" {

@@ -64,10 +64,18 @@ fn parse(source: cli.File, bytes: [u8]) -> File fails Stop {
   file.parse(bytes) catch damage { fail bad_input(source, "{damage}") }
 }
 
-fn read_examples(source: cli.File) -> List<Example> fails Stop {
-  examples.parse(read(source)) catch examples.BadPath(bad) {
+// A reader may well look for what isn't there, but many such paths suggest the wrong examples.
+fn read_examples(source: cli.File, packed: File) -> List<Example> fails Stop {
+  found = examples.parse(read(source)) catch examples.BadPath(bad) {
     fail bad_input(source, "line {bad.line}: {lookup.path_rule}")
   }
+
+  missing = examples.count_missing(packed.bytes, found)
+  if missing > 0 {
+    io.print_error("slowlink: note: there's nothing at {missing.with_noun("path")} in the examples")
+  }
+
+  found
 }
 
 fn parse_size(option: Str, text: Str) -> Size fails Stop {
@@ -113,7 +121,8 @@ fn run_arrange(source: cli.File, examples_source: cli.File, options: Arrange) fa
   refuse_to_replace(source, options.out)
   refuse_to_replace(examples_source, options.out)
   bytes = read(source)
-  arranged = arrange.arrange(parse(source, bytes), read_examples(examples_source), limits)
+  packed = parse(source, bytes)
+  arranged = arrange.arrange(packed, read_examples(examples_source, packed), limits)
   save(options.out, arranged.bytes)
   print(report.text(arranged, bytes.size, limits))
 }
@@ -138,7 +147,8 @@ fn run_get(source: cli.File, path: Str) fails Stop {
 fn run_count(source: cli.File, examples_source: cli.File, options: Count) fails Stop {
   window = parse_window(options.window)
   bytes = read(source)
-  counts = requests.for_each(parse(source, bytes).bytes, read_examples(examples_source), window)
+  packed = parse(source, bytes)
+  counts = requests.for_each(packed.bytes, read_examples(examples_source, packed), window)
   print("{counts.sum().with_noun("request")} for {counts.size.with_noun("example")}\n")
 }
 

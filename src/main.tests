@@ -20,6 +20,8 @@ fn with_tool(scene: fn()) {
   scenarios.run(main, autostart: false, files: files, scene)
 }
 
+const missing_note = "slowlink: note: there's nothing at 1 path in the examples\n"
+
 fn refusal(exit_code: u8, message: Str) -> CommandResult {
   CommandResult { exit_code, stderr: "slowlink: {message}\n" }
 }
@@ -60,7 +62,7 @@ test "get prints a value exactly, or says why it can't" with scenarios {
 test "count adds up the examples' requests" with scenarios {
   with_tool(() => {
     expect run_command("count file wanted")
-      == CommandResult { stdout: "2 requests for 2 examples\n" }
+      == CommandResult { stdout: "2 requests for 2 examples\n", stderr: missing_note }
     expect run_command("count file wanted --window 0.09K").stdout == "4 requests for 2 examples\n"
     expect run_command("count file notes") == refusal(2, "notes: line 1: {lookup.path_rule}")
     expect run_command("count file wanted --window 0")
@@ -84,7 +86,7 @@ test "arrange writes a file with the same values, and compares the requests" wit
 
       """
     expect run_command("arrange file wanted -o new --window 92 --allowance 1K")
-      == CommandResult { stdout: report }
+      == CommandResult { stdout: report, stderr: missing_note }
     expect run_command("count new wanted --window 92").stdout == "2 requests for 2 examples\n"
     expect run_command("get new /sea%20ice").stdout == "2 m"
     expect run_command("get new /log").stdout == "all well"
