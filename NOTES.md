@@ -21,3 +21,15 @@ SPEC.md is a brief, so these were decided here. Each is the owner's to change.
 6. A damaged input is refused, and a run that fails never leaves half a file or harms an input.
 
 ## Other rules
+- Only the total is promised. One example may get slower, and so may a lookup that's unlike any of
+  the examples. The plan is a good one, and not always the best possible.
+- Records that no example reads go at the end of the file, in their old order.
+- Offsets change, so a reader mustn't carry cached bytes or offsets from the old file to the new.
+- A larger allowance may go unused, and is never worse than no allowance.
+- The same inputs always give the same file.
+- An example's path that finds nothing counts as far as it gets, and standard error says how many
+  there were.
+- Empty names in a path are skipped, so `/a//b/` is `/a/b`.
+- `get` prints a value's exact bytes, with no newline added.
+- An output that is one of the inputs is refused. Any other existing file is replaced.
+- The report is printed after the file is saved, so losing the report doesn't lose the file.
