@@ -112,6 +112,8 @@ fn run_arrange(source: cli.File, examples_source: cli.File, options: Arrange) fa
     any arrange.arrange(_, _, _) returned arranged { saved == arranged.bytes }
   }
 
+  claim never uses files except [files.read, io.save]
+
   limits = Limits {
     window: parse_window(options.window),
     allowance: parse_size("--allowance", options.allowance),
