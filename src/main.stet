@@ -78,6 +78,9 @@ fn read_examples(source: cli.File, packed: File) -> List<Example> fails Stop {
   found
 }
 
+// The number of bytes that an option's text stands for.
+spec fn size_in(text: Str) -> Int? { settings.SizeBase.binary.parse_size(text) }
+
 fn parse_size(option: Str, text: Str) -> Size fails Stop {
   if settings.SizeBase.binary.parse_size(text) is some(size) and size <= 1 << 56 { return size }
   fail Stop { code: 2, message: "{option} has to be a size, such as 4096, 64K or 2M" }
@@ -108,8 +111,27 @@ fn save(out: cli.File, bytes: [u8]) fails Stop {
 
 fn run_arrange(source: cli.File, examples_source: cli.File, options: Arrange) fails Stop {
   // What's saved is what `arrange` returned, so its claims are about the file on the disk.
-  claim before io.save(_, saved, _) {
-    any arrange.arrange(_, _, _) returned arranged { saved == arranged.bytes }
+  claim before io.save(path, saved, _) {
+    path == options.out.path()
+      and any arrange.arrange(_, _, _) returned arranged { saved == arranged.bytes }
+  }
+
+  // Those claims are about the user's limits, and the user's file and examples.
+  claim before arrange.arrange(_, _, given) {
+    size_in(options.window) == given.window
+      and size_in(options.allowance) == given.allowance
+      and size_in(options.copy_limit) == given.copy_limit
+  }
+
+  claim before arrange.arrange(given, _, _) {
+    any io.read(path, _) returned contents { path == source.path() and given.bytes == contents }
+  }
+
+  claim before arrange.arrange(_, given, _) {
+    any io.read(path, _) returned contents {
+      path == examples_source.path()
+        and any examples.parse(text) returned found { text == contents and given == found }
+    }
   }
 
   claim never uses files except [files.read, io.save]

@@ -1,7 +1,8 @@
 // These tests run the real main on a simulated machine.
 import server/scenarios {
-  CommandResult, check_all_or_nothing, check_concurrent, read_file_bytes, run_command,
+  CommandResult, check_all_or_nothing, check_concurrent, read_file_bytes, run_command, write_file,
 }
+import ./samples { Node }
 
 const records = """
   \{"id": "root", "links": \{"sea ice": "ice", "log": "log"}}
@@ -90,6 +91,64 @@ test "arrange writes a file with the same values, and compares the requests" wit
     expect run_command("count new wanted --window 92").stdout == "2 requests for 2 examples\n"
     expect run_command("get new /sea%20ice").stdout == "2 m"
     expect run_command("get new /log").stdout == "all well"
+  })
+}
+
+// Two branches, which can't share a window of 3,000 bytes, lead to one record of this size, and the
+// root leaves no room for it. Returns how many bytes `arrange` adds to that file.
+fn growth(shared_size: Size, options: Str) -> Int {
+  branch = Node { links: [3], padding: 1600 }
+  bytes = samples.pack([
+    Node { links: [1, 2], padding: 2900 },
+    branch,
+    branch,
+    Node { padding: shared_size - 15 },
+  ])
+
+  write_file("shared", bytes)
+  write_file("both", "/0/0\n/1/0\n")
+  expect run_command("arrange shared both -o new --window 3000 {options}").exit_code == 0
+  (read_file_bytes("new") else panic("arrange wrote nothing")).size - bytes.size
+}
+
+test "a copy has to fit in --allowance, which is 0 unless it's given" with scenarios {
+  with_tool(() => {
+    expect growth(200, "--allowance 200") == 200
+    expect growth(200, "--allowance 199") == 0
+    expect growth(200, "") == 0
+    expect growth(200, "--copy-limit 1M") == 0
+  })
+}
+
+test "a copy has to fit in --copy-limit, which is 1K unless it's given" with scenarios {
+  with_tool(() => {
+    expect growth(200, "--allowance 1M --copy-limit 200") == 200
+    expect growth(200, "--allowance 1M --copy-limit 199") == 0
+    expect growth(200, "--allowance 1M --copy-limit 0") == 0
+    expect growth(1024, "--allowance 1M") == 1024
+    expect growth(1025, "--allowance 1M") == 0
+    expect growth(1025, "--allowance 1M --copy-limit 1025") == 1025
+  })
+}
+
+test "--window is 16K unless it's given" with scenarios {
+  with_tool(() => {
+    (size, count) = each((16_384, 1), (16_385, 2))
+    write_file("one", samples.pack([Node { padding: size - 24 - 15 }]))
+    write_file("root", "/")
+    expect run_command("count one root").stdout == "{count.with_noun("request")} for 1 example\n"
+    report = run_command("arrange one root -o new").stdout
+    expect report.lines()[1].words().list() == ["requests", "{count}", "{count}"]
+  })
+}
+
+test "the largest sizes are accepted, and anything more is refused" with scenarios {
+  with_tool(() => {
+    option = each("--window", "--allowance", "--copy-limit")
+    expect run_command("arrange file wanted -o new {option} {(1 << 56) + 1}")
+      == refusal(2, "{option} has to be a size, such as 4096, 64K or 2M")
+    expect read_file_bytes("new") is none
+    expect run_command("arrange file wanted -o new {option} {1 << 56}").exit_code == 0
   })
 }
 
