@@ -13,6 +13,9 @@ import ./planner { Limits }
 import ./report
 import ./requests { Window }
 
+// Only these two write, and each has claims about what it may write.
+claim never uses files except [files.read, run_arrange, run_pack]
+
 // Reorders the linked records in a file, so that readers on a slow link need fewer round trips.
 type Command =
   | arrange(file: cli.File, examples: cli.File, Arrange)  // write a file that needs fewer requests
@@ -95,6 +98,11 @@ fn print(output: [u8]) fails Stop {
   io.write_stdout(output) catch e { fail Stop { code: 3, message: e.unquoted() } }
 }
 
+// Whether the system has said that these aren't the same file.
+spec fn is_apart(input: Path, output: Path) -> Bool {
+  io.is_same_file(input, output) returned false
+}
+
 fn refuse_to_replace(source: cli.File, out: cli.File) fails Stop {
   is_same = io.is_same_file(source.path(), out.path()) catch e {
     fail Stop { code: 2, message: e.unquoted() }
@@ -134,7 +142,14 @@ fn run_arrange(source: cli.File, examples_source: cli.File, options: Arrange) fa
     }
   }
 
+  // The one write is a whole-file save, to a file that was found to be neither input.
   claim never uses files except [files.read, io.save]
+  claim before io.save(path, _, _) {
+    is_apart(source.path(), path) and is_apart(examples_source.path(), path)
+  }
+
+  // The report comes after the file is saved.
+  claim before io.write_stdout(_) { io.save returned _ }
 
   limits = Limits {
     window: parse_window(options.window),
@@ -152,6 +167,9 @@ fn run_arrange(source: cli.File, examples_source: cli.File, options: Arrange) fa
 }
 
 fn run_pack(source: cli.File, options: Pack) fails Stop {
+  claim never uses files except [files.read, io.save]
+  claim before io.save(path, _, _) { path == options.out.path() and is_apart(source.path(), path) }
+
   refuse_to_replace(source, options.out)
   bytes = listing.pack(read(source)) catch listing.Mistake(e) { fail bad_input(source, "{e}") }
   save(options.out, bytes)

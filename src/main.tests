@@ -3,6 +3,7 @@ import server/scenarios {
   CommandResult, check_all_or_nothing, check_concurrent, read_file_bytes, run_command, write_file,
 }
 import ./samples { Node }
+import ./record
 
 const records = """
   \{"id": "root", "links": \{"sea ice": "ice", "log": "log"}}
@@ -172,6 +173,18 @@ test "arrange says why it can't, and writes nothing" with scenarios {
     input = each("file", "wanted")
     expect run_command("arrange file wanted -o {input}")
       == refusal(2, "{input}: the output would replace this input")
+  })
+}
+
+test "a damaged file is refused by each command that reads one" with scenarios {
+  with_tool(() => {
+    var bytes = read_file_bytes("file") else panic("with_tool writes it")
+    bytes[24 + record.head_size] += 1
+    write_file("file", bytes)
+    reason = "the record at byte 24 has a link that doesn't lead to a record"
+    expect run_command(each("arrange file wanted -o new", "count file wanted", "get file /"))
+      == refusal(2, "file: {reason}")
+    expect read_file_bytes("new") is none
   })
 }
 

@@ -1,0 +1,29 @@
+#!/bin/sh
+# An output that's another name for an input, by a symbolic link or a hard one, is refused.
+set -eu
+
+printf '%s\n' '{"id": "a"}' '{"id": "root", "links": {"a": "a"}}' > records
+echo /a > examples
+"$PROGRAM" pack records -o file
+cat records file examples > before
+
+refused() {
+  code=0
+  "$PROGRAM" "$@" 2> error || code=$?
+  test "$code" -eq 2
+  grep -q 'the output would replace this input$' error
+}
+
+for link in ln "ln -s"; do
+  rm -f other
+  $link records other
+  refused pack records -o other
+  rm -f other
+  $link file other
+  refused arrange file examples -o other
+  rm -f other
+  $link examples other
+  refused arrange file examples -o other
+done
+
+cat records file examples | cmp - before
