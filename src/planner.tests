@@ -35,11 +35,7 @@ test "nothing is copied if readers would still have to fetch a writable or large
   expect outcome(Node { padding: 40 }, 10_000, copy_limit: 54) == (26, 0)
 }
 
-test "the prediction is exact, and an allowance never makes things worse" (seed: u32) {
-  var rng = random.new(seed)
-  nodes = samples.random_nodes(edit rng)
-  wanted = samples.random_examples(edit rng, nodes)
-  limits = Limits { window: 1 + rng.below(500), allowance: rng.below(1000), copy_limit: 200 }
+fn check_plan(nodes: [Node], wanted: [Example], limits: Limits) {
   bytes = samples.pack(nodes)
   source = file.parse(bytes)
   laid_out = plan(source, wanted, limits)
@@ -48,4 +44,17 @@ test "the prediction is exact, and an allowance never makes things worse" (seed:
 
   plain = plan(source, wanted, Limits { ..limits, allowance: 0 }).write(source)
   expect count <= requests.for_each(plain.bytes, wanted, limits.window).sum()
+}
+
+test "the prediction is exact, and an allowance never makes things worse" (seed: u32) {
+  var rng = random.new(seed)
+  nodes = samples.random_nodes(edit rng)
+  wanted = samples.random_examples(edit rng, nodes)
+  limits = Limits { window: 1 + rng.below(500), allowance: rng.below(1000), copy_limit: 200 }
+  check_plan(nodes, wanted, limits)
+}
+
+test "the same is true of files in which copies pay" (seed: u32) {
+  job = samples.random_job_with_copies(seed)
+  check_plan(job.nodes, job.examples, job.limits)
 }

@@ -5,6 +5,7 @@ import ./examples { Example }
 import ./file
 import ./listing
 import ./lookup { Route }
+import ./planner { Limits }
 import ./traffic { Traffic }
 
 // A record, whose links are named "0", "1" and so on. The first one in a list is the root.
@@ -56,6 +57,46 @@ pub fn random_nodes(edit rng: random.Rng) -> List<Node> {
   }
 
   nodes
+}
+
+// A file in which copies pay. The root and each of its branches nearly fill a window, and the
+// branches share a few small records, some of them writable. The last record is unreachable.
+fn random_sharing_nodes(edit rng: random.Rng, window: Int) -> List<Node> {
+  first_shared = 4 + rng.below(6)
+  count = first_shared + 2 + rng.below(5)
+  root = Node { links: List.filled_by(first_shared - 1, link => link + 1), padding: window }
+  var nodes: List<Node> = [root]
+  for id in 1..count {
+    is_branch = id < first_shared
+    var links = List<Int>()
+    for _ in 0..if is_branch { 1 + rng.below(2) } else { rng.below(2) } {
+      links.push(
+        if rng.chance(0.9) {
+          first_shared + rng.below(count - first_shared)
+        } else {
+          rng.below(count)
+        }
+      )
+    }
+
+    padding = rng.below(40) + if is_branch { window / 2 } else { 0 }
+    nodes.push(Node { links, padding, is_writable: rng.chance(0.15) })
+  }
+
+  nodes + [Node { links: [first_shared], padding: rng.below(100) }]
+}
+
+// A file, its examples and the limits to arrange it by.
+pub data Job { nodes: List<Node>, examples: List<Example>, limits: Limits }
+
+// Most of these lead to copies, and either limit often stops another.
+pub fn random_job_with_copies(seed: u32) -> Job {
+  var rng = random.new(seed)
+  window = 400 + rng.below(400)
+  nodes = random_sharing_nodes(edit rng, window)
+  wanted = random_examples(edit rng, nodes) + random_examples(edit rng, nodes)
+  limits = Limits { window, allowance: 30 + rng.below(400), copy_limit: 40 + rng.below(40) }
+  Job { nodes, examples: wanted, limits }
 }
 
 // A lookup that sometimes ends with a link that isn't there.
