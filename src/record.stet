@@ -56,13 +56,61 @@ pub fn Record.target(self, link: u32) -> Size? {
   Size.of(try @targets.le_i64(target_size * Int(link)))
 }
 
-// Returns the number of the link that has this name.
-pub fn Record.find(self, name: [u8]) -> u32? { find_name(@name_ends, @names, @link_count, name) }
+// The number of the link that has this name, found by trying every link.
+pub spec fn Record.link_named(self, name: [u8]) -> u32? {
+  scan_for_name(@name_ends, @names, @link_count, name)
+}
 
-// Whether the names fill their space, with none empty, repeated or out of order.
+spec fn scan_for_name(name_ends: [u8], names: [u8], count: u32, wanted: [u8]) -> u32? {
+  claim if result is some(link) { link < count and name_at(name_ends, names, link) == wanted }
+  claim if result is none {
+    every link in 0..count { name_at(name_ends, names, link) != wanted }
+  }
+
+  if count == 0 { return none }
+  if name_at(name_ends, names, count - 1) == wanted { return count - 1 }
+  scan_for_name(name_ends, names, count - 1, wanted)
+}
+
+// The names fill their space, with none empty, repeated or out of order.
+pub spec fn Record.is_well_named(self) -> Bool {
+  names_ascend(@name_ends, @names, @link_count)
+    and if @link_count == 0 {
+      @names.is_empty()
+    } else {
+      @name_ends.le32(@name_ends.size - name_end_size) is some(last) and last == @names.size
+    }
+}
+
+spec fn names_ascend(name_ends: [u8], names: [u8], count: u32) -> Bool {
+  every link in 0..count {
+    name_at(name_ends, names, link) is some(name)
+      and not name.is_empty()
+      and every earlier in 0..link {
+        name_at(name_ends, names, earlier) is some(other) and other.less(name)
+      }
+  }
+}
+
+// Returns the number of the link that has this name.
+pub fn Record.find(self, name: [u8]) -> u32? {
+  claim if @is_well_named() { result == @link_named(name) }
+
+  find_name(@name_ends, @names, @link_count, name)
+}
+
 pub fn Record.has_ordered_names(self) -> Bool {
+  claim result == @is_well_named()
+
   var previous = @names[..0]
   for link in 0..@link_count {
+    invariant names_ascend(@name_ends, @names, link)
+    invariant if link == 0 {
+      previous.is_empty()
+    } else {
+      name_at(@name_ends, @names, link - 1) == previous
+    }
+
     name = name_at(@name_ends, @names, link) else return false
     if not previous.less(name) { return false }
     previous = name
@@ -79,8 +127,19 @@ fn name_at(name_ends: [u8], names: [u8], link: u32) -> [u8]? {
 }
 
 fn find_name(name_ends: [u8], names: [u8], count: u32, wanted: [u8]) -> u32? {
+  claim if names_ascend(name_ends, names, count) {
+    result == scan_for_name(name_ends, names, count, wanted)
+  }
+
   var low = u32(0), high = count
   while low < high {
+    invariant high <= count
+    invariant if names_ascend(name_ends, names, count) {
+      every link in 0..count {
+        if name_at(name_ends, names, link) == wanted { low <= link < high }
+      }
+    }
+
     middle = low + (high - low) / 2
     name = try name_at(name_ends, names, middle)
     if name == wanted { return middle }
