@@ -17,9 +17,11 @@ pub data Arranged {
 
 // Returns the file as it was, unless it finds an arrangement that needs fewer requests.
 pub fn arrange(source: File, examples: [Example], limits: Limits) -> Arranged {
+  claim file.is_well_formed(result.bytes)
+
   // Every lookup returns the same value, or nothing from both files.
   claim every route: Route {
-    lookup.value(result.bytes, route) == lookup.value(source.bytes, route)
+    lookup.value_at(result.bytes, route) == lookup.value_at(source.bytes, route)
   }
 
   // The counts are those of the two files, and their total doesn't rise.

@@ -13,7 +13,9 @@ pub fn may_copy(original: Record, copy_limit: Size) -> Bool {
 // `origins` says which old record each new one stands for, by their offsets.
 pub fn is_faithful(before: [u8], after: [u8], origins: Map<Size, Size>, copy_limit: Size) -> Bool {
   claim if result {
-    every route: Route { lookup.value(after, route) == lookup.value(before, route) }
+    every route: Route {
+      lookup.value_at(after, route) == lookup.value_at(before, route)
+    }
   }
 
   claim if result {

@@ -18,24 +18,39 @@ pub fn parse_route(path: [u8]) -> Route? {
   route
 }
 
-// Returns where the named link of the record at this offset leads.
-pub fn follow(bytes: [u8], offset: Size, name: [u8]) -> Size? {
+// What a lookup means is defined by these three, which try every link of a record for its name.
+
+// Where the named link of the record at this offset leads.
+pub spec fn step(bytes: [u8], offset: Size, name: [u8]) -> Size? {
   found = try record.at(bytes, offset)
-  found.target(try found.find(name))
+  found.target(try found.link_named(name))
 }
 
 // The offset of the record that a route ends at, or none if one of its links is missing.
 pub spec fn place(bytes: [u8], route: [List<u8>]) -> Size? {
+  claim if file.is_well_formed(bytes) and result is not none { file.starts_a_record(bytes, result) }
+
   name = route.last() else return file.root_offset(bytes)
-  follow(bytes, try place(bytes, route[..route.size - 1]), name)
+  step(bytes, try place(bytes, route[..route.size - 1]), name)
+}
+
+pub spec fn value_at(bytes: [u8], route: [List<u8>]) -> [u8]? {
+  (try record.at(bytes, try place(bytes, route))).value
+}
+
+pub fn follow(bytes: [u8], offset: Size, name: [u8]) -> Size? {
+  claim if file.is_sound(bytes, offset) { result == step(bytes, offset, name) }
+
+  found = try record.at(bytes, offset)
+  found.target(try found.find(name))
 }
 
 pub fn locate(bytes: [u8], route: [List<u8>]) -> Size? {
-  claim result == place(bytes, route)
+  claim if file.is_well_formed(bytes) { result == place(bytes, route) }
 
   var offset = file.root_offset(bytes)
   for done, name in route {
-    invariant offset == place(bytes, route[..done])
+    invariant if file.is_well_formed(bytes) { offset == place(bytes, route[..done]) }
 
     if offset is some(here) { offset = follow(bytes, here, name) }
   }
@@ -44,5 +59,7 @@ pub fn locate(bytes: [u8], route: [List<u8>]) -> Size? {
 }
 
 pub fn value(bytes: [u8], route: [List<u8>]) -> [u8]? {
+  claim if file.is_well_formed(bytes) { result == value_at(bytes, route) }
+
   (try record.at(bytes, try locate(bytes, route))).value
 }

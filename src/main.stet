@@ -176,6 +176,15 @@ fn run_pack(source: cli.File, options: Pack) fails Stop {
 }
 
 fn run_get(source: cli.File, path: Str) fails Stop {
+  // What's printed is the value that `arrange`'s claims speak of.
+  claim before io.write_stdout(printed) {
+    any io.read(from, _) returned contents {
+      from == source.path() and any lookup.parse_route(_) returned found {
+        found is some(route) and lookup.value_at(contents, route) == printed
+      }
+    }
+  }
+
   route = lookup.parse_route(system.raw_name_bytes(path))
     else fail Stop { code: 2, message: lookup.path_rule }
 
