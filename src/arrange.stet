@@ -5,6 +5,7 @@ import ./examples { Example }
 import ./file { File }
 import ./lookup { Route }
 import ./planner { Limits }
+import ./reading
 import ./requests
 
 pub data Arranged {
@@ -25,8 +26,8 @@ pub fn arrange(source: File, examples: [Example], limits: Limits) -> Arranged {
   }
 
   // The counts are those of the two files, and their total doesn't rise.
-  claim result.before == requests.for_each(source.bytes, examples, limits.window)
-  claim result.after == requests.for_each(result.bytes, examples, limits.window)
+  claim reading.are_counts(result.before, source.bytes, examples, limits.window)
+  claim reading.are_counts(result.after, result.bytes, examples, limits.window)
   claim result.after.sum() <= result.before.sum()
 
   claim result.bytes.size <= source.bytes.size + limits.allowance

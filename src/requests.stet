@@ -9,63 +9,141 @@ import sorted { SortedMap }
 import ./examples { Example }
 import ./file
 import ./lookup
+import ./reading { Request }
 import ./record
+
+part proofs/requests
 
 pub type Window = Int where 1 <= it <= 1 << 56
 
+// The start and end of each range of bytes that a reader has.
+type Ranges = SortedMap<Int, Int>
+
 pub type Reader {
   window: Window,
-  held: SortedMap<Int, Int>,  // the start and end of each range that it has. No two of them touch.
+  held: Ranges,
   pub readonly requests: Size,
+  made: ProofOnly<List<Request>>,
 }
+  claim @requests == @made.size
+  claim are_apart(@held)
+  claim every byte: Int { covers(@held, byte) == reading.has_byte(@made, byte) }
 
 // A reader that has just fetched the header.
 pub fn Reader.new(window: Window) -> Reader {
-  var reader = Reader { window, held: SortedMap.new(), requests: 0 }
+  claim result.window == window and result.made == reading.after_header(window)
+
+  var reader = Reader { window, held: SortedMap.new(), requests: 0, made: proof_only([]) }
   reader.need(0, file.header_size)
   reader
 }
 
 pub fn Reader.read_record(edit self, offset: Size, size: Size) {
+  claim @window == old @window and @made == reading.after_record(old @made, offset, size, @window)
+
   @need(offset, offset + record.head_size)
   @need(offset, offset + size)
 }
 
 fn Reader.need(edit self, start: Int, end: Int) {
-  var range_start = start, first_missing = start
-  if @held.iter().at_most(start).descending().first() is some(range) and range.value >= start {
-    (range_start, first_missing) = (range.key, range.value)
-  }
+  claim @window == old @window and @made == reading.after_need(old @made, start, end, @window)
 
+  (range_start, first_missing) = range_around(@held, start)
+  prove every byte in start..first_missing { covers(@held, byte) }
+  proof skips_held_bytes(@made, start, first_missing, end, @window)
   if first_missing >= end { return }
 
+  request_end = max(end, first_missing + @window)
   @requests += 1
-  var range_end = max(end, first_missing + @window)
-  while @held.iter().greater_than(range_start).first() is some(next) and next.key <= range_end {
-    range_end = max(range_end, next.value)
-    _ = @held.remove(copy next.key)
+  @made = proof_only(@made + [Request { start: first_missing, end: request_end }])
+  add_range(edit @held, range_start, request_end)
+}
+
+// The range that has this byte or ends just before it, or else an empty range there.
+fn range_around(held: Ranges, byte: Int) -> (Int, Int) {
+  proved require are_apart(held)
+  claim result.0 <= byte <= result.1 and not covers(held, result.1)
+  claim every inside in result.0..result.1 { covers(held, inside) }
+  claim can_start_at(held, result.0, result.1)
+
+  if held.iter().at_most(byte).descending().first() is some(range) and range.value >= byte {
+    return (range.key, range.value)
   }
 
-  _ = @held.put(range_start, range_end)
+  (byte, byte)
+}
+
+// Merges it with the ranges that it touches.
+fn add_range(edit held: Ranges, start: Int, end: Int) {
+  proved require are_apart(held) and start < end and can_start_at(held, start, end)
+  claim are_apart(held)
+  claim every byte: Int {
+    covers(held, byte) == (covers(old held, byte) or start <= byte < end)
+  }
+
+  var range_end = end
+  while held.iter().greater_than(start).first() is some(next) and next.key <= range_end {
+    invariant are_apart(held) and end <= range_end and can_start_at(held, start, range_end)
+    invariant every byte: Int {
+      (covers(held, byte) or start <= byte < range_end)
+        == (covers(old held, byte) or start <= byte < end)
+    }
+
+    range_end = max(range_end, next.value)
+    _ = held.remove(copy next.key)
+  }
+
+  _ = held.put(start, range_end)
 }
 
 // Returns how many requests each example takes. The bytes have to be a well-formed file.
 pub fn for_each(bytes: [u8], examples: [Example], window: Window) -> List<Size> {
+  proved require file.is_well_formed(bytes)
+  claim reading.are_counts(result, bytes, examples, window)
+
   parallel.map(examples, example => for_example(bytes, example, window))
 }
 
 fn for_example(bytes: [u8], example: Example, window: Window) -> Size {
+  claim if file.is_well_formed(bytes) {
+    result == reading.after_routes(bytes, example.routes, window).size
+  }
+
   var reader = Reader(window)
-  for route in example.routes {
-    var offset = file.root_offset(bytes) else panic("a well-formed file has a root")
-    reader.read_record(offset, size_at(bytes, offset))
-    for name in route {
-      offset = lookup.follow(bytes, offset, name) else break
-      reader.read_record(offset, size_at(bytes, offset))
+  for done, route in example.routes {
+    invariant reader.window == window
+    invariant if file.is_well_formed(bytes) {
+      reader.made == reading.after_routes(bytes, example.routes[..done], window)
     }
+
+    reader.read_route(bytes, route)
   }
 
   reader.requests
+}
+
+fn Reader.read_route(edit self, bytes: [u8], route: lookup.Route) {
+  claim @window == old @window
+  claim if file.is_well_formed(bytes) {
+    @made == reading.after_route(old @made, bytes, route, @window)
+  }
+
+  var offset = file.root_offset(bytes) else panic("a well-formed file has a root")
+  @read_record(offset, size_at(bytes, offset))
+  for done, name in route {
+    invariant @window == old @window
+    invariant if file.is_well_formed(bytes) {
+      lookup.place(bytes, route[..done]) == offset
+        and @made == reading.after_route(old @made, bytes, route[..done], @window)
+    }
+
+    offset = lookup.follow(bytes, offset, name) else {
+      proof stops_at_missing_link(old @made, bytes, route, done, @window)
+      return
+    }
+
+    @read_record(offset, size_at(bytes, offset))
+  }
 }
 
 fn size_at(bytes: [u8], offset: Size) -> Size {
