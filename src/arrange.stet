@@ -2,11 +2,12 @@
 
 import ./audit
 import ./examples { Example }
-import ./file { File }
+import ./file { File, Id }
 import ./lookup { Route }
 import ./planner { Limits }
 import ./reading
 import ./requests
+import ./rules
 
 pub data Arranged {
   bytes: List<u8>,
@@ -32,10 +33,17 @@ pub fn arrange(source: File, examples: [Example], limits: Limits) -> Arranged {
 
   claim result.bytes.size <= source.bytes.size + limits.allowance
 
+  // The new file has all the old records and nothing else, apart from the copies that are allowed.
+  claim any origins: List<Id> {
+    rules.is_rearrangement(source.bytes, result.bytes, origins, limits.allowance, limits.copy_limit)
+  }
+
+  claim result.copies == file.offsets(result.bytes).size - file.offsets(source.bytes).size
+
   // No two readers of a writable or large record end up with different copies of it.
   claim every first: Route {
     every second: Route {
-      audit.stays_single(source.bytes, result.bytes, first, second, limits.copy_limit)
+      rules.stays_single(source.bytes, result.bytes, first, second, limits.copy_limit)
     }
   }
 
@@ -45,16 +53,22 @@ pub fn arrange(source: File, examples: [Example], limits: Limits) -> Arranged {
     panic("the planner went over the allowance")
   }
 
-  if not audit.is_faithful(source.bytes, written.bytes, written.origins, limits.copy_limit) {
+  rewritten = file.parse(written.bytes) catch damage { panic("the new file is damaged: {damage}") }
+  if not audit.is_faithful(
+    source, rewritten, written.origins, limits.allowance, limits.copy_limit,
+  ) {
     panic("the new file failed its audit")
   }
 
-  count =
-    (file.parse(written.bytes) catch damage { panic("the new file is damaged: {damage}") }).count()
   after = requests.for_each(written.bytes, examples, limits.window)
   if after.sum() >= before.sum() {
+    proof rules.unchanged_is_allowed(source, limits.allowance, limits.copy_limit)
     return Arranged { bytes: source.bytes, copies: 0, before, after: before }
   }
 
-  Arranged { copies: count - source.count(), bytes: take written.bytes, before, after }
+  proof rules.looks_the_same(
+    source.bytes, written.bytes, written.origins, limits.allowance, limits.copy_limit,
+  )
+  copies = rewritten.count() - source.count()
+  Arranged { copies, bytes: take written.bytes, before, after }
 }

@@ -1,4 +1,5 @@
 import ./layout { Layout, Page, Written }
+import ./listing
 import ./samples { Node }
 
 // Records 1 and 2 share a small record, a writable one and one of 115 bytes.
@@ -18,9 +19,21 @@ fn with_copy_of(before: [u8], id: Int) -> Written {
   Layout(source, [Page { originals: [2], copies: [id] }]).write(source)
 }
 
+// `arrange` parses the new file before it audits it.
+fn passes(
+  before: [u8],
+  after: [u8],
+  origins: [Id],
+  allowance: Size = 1000,
+  copy_limit: Size = 100,
+) -> Bool {
+  parsed = file.parse(after) catch _ { return false }
+  is_faithful(file.parse(before), parsed, origins, allowance, copy_limit)
+}
+
 fn passes_with_copy_of(id: Int, copy_limit: Size) -> Bool {
   written = with_copy_of(diamond(), id)
-  is_faithful(diamond(), written.bytes, written.origins, copy_limit)
+  passes(diamond(), written.bytes, written.origins, copy_limit: copy_limit)
 }
 
 test "only a small, read-only record may be copied" {
@@ -33,7 +46,7 @@ test "a change to any byte from the root's offset on is noticed" {
   before = diamond()
   var written = with_copy_of(before, 3)
   written.bytes[each(16..written.bytes.size)] ^= each(1, 'R' ^ 'W')
-  expect not is_faithful(before, written.bytes, written.origins, 100)
+  expect not passes(before, written.bytes, written.origins)
 }
 
 test "a link to the wrong record is noticed, and so is a record that isn't accounted for" {
@@ -42,9 +55,35 @@ test "a link to the wrong record is noticed, and so is a record that isn't accou
 
   var relinked = copy written.bytes
   record.set_target(edit relinked, file.header_size, 0, file.header_size)
-  expect not is_faithful(before, relinked, written.origins, 100)
+  expect not passes(before, relinked, written.origins)
 
   var origins = copy written.origins
-  _ = origins.swap_remove(origins.keys()[each(0..7)])
-  expect not is_faithful(before, written.bytes, origins, 100)
+  _ = origins.remove(each(0..7))
+  expect not passes(before, written.bytes, origins)
+}
+
+test "a copy's own size has to fit in the allowance" {
+  written = with_copy_of(diamond(), 3)
+  expect passes(diamond(), written.bytes, written.origins, allowance: 28)
+  expect not passes(diamond(), written.bytes, written.origins, allowance: 27)
+}
+
+// A root with two links, the first to "1", and then records that all hold the same value.
+fn twins(is_writable: Bool, second_link: Str, others: [Str]) -> List<u8> {
+  var lines = `{"id": "root", "links": {"a": "1", "b": "` + second_link + `"}}`
+  for id in others {
+    lines.add("\n\{\"id\": \"{id}\", \"text\": \"same\", \"writable\": {is_writable}}")
+  }
+
+  listing.pack(lines) catch e { panic("{e}") }
+}
+
+test "a lost record is noticed, even if it's unreachable and a copy has taken its room" {
+  before = twins(false, "1", ["1", "unreachable"])
+  expect passes(before, before, [0, 1, 2])
+  expect not passes(before, twins(false, "1", ["1"]), [0, each(0..4)])
+
+  after = twins(false, "copy", ["1", "copy"])
+  expect after.size == before.size
+  expect not passes(before, after, [0, each(0..4), each(0..4)])
 }

@@ -48,6 +48,10 @@ spec fn offsets_from(bytes: [u8], start: Size) -> [Size] {
   [start] + offsets_from(bytes, start + found.size)
 }
 
+pub spec fn record_by_id(bytes: [u8], id: Int) -> Record? {
+  record.at(bytes, try offsets(bytes).get(id))
+}
+
 // The format's rules, as README.md gives them.
 pub spec fn is_well_formed(bytes: [u8]) -> Bool {
   bytes.starts_with(magic)
@@ -70,8 +74,7 @@ pub spec fn starts_a_record(bytes: [u8], offset: Size?) -> Bool {
 
 // Whether these are the ids of the records that this one's links lead to.
 pub spec fn are_links_of(bytes: [u8], id: Int, targets: [Id]) -> Bool {
-  start = offsets(bytes).get(id) else return false
-  found = record.at(bytes, start) else return false
+  found = record_by_id(bytes, id) else return false
   targets.size == found.link_count and every link in 0..found.link_count {
     offsets(bytes).get(targets[link]) is some(offset) and found.target(link) == offset
   }

@@ -54,18 +54,18 @@ pub fn Layout.target(self, page: Size, id: Id) -> Place {
   Place { page, offset: @copies.get((page, id)) else return @originals[id] }
 }
 
-// `origins` takes the offset of each new record to that of the old one that it came from.
-pub data Written { bytes: List<u8>, origins: Map<Size, Size> }
+// `origins` has the old record that each new one came from.
+pub data Written { bytes: List<u8>, origins: List<Id> }
 
 pub fn Layout.write(self, source: File) -> Written {
-  var bytes = file.header(@size, @originals[source.root].offset), origins = Map<Size, Size>()
+  var bytes = file.header(@size, @originals[source.root].offset), origins = List<Id>()
   bytes.reserve(@size - bytes.size)
   origins.reserve(source.count() + @copies.size)
   for number, page in @pages {
     for id in page.originals + page.copies {
       offset = bytes.size
       old_offset = source.offset(id)
-      origins[offset] = old_offset
+      origins.push(id)
       bytes.extend(source.bytes[old_offset..old_offset + source.size_of(id)])
       for link, target in source.links(id) {
         record.set_target(edit bytes, offset, u32(link), @target(number, target).offset)

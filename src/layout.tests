@@ -23,7 +23,7 @@ test "links lead to the copies on their own page, and otherwise to the originals
 
   for position, id in [2, 3, 3, 0, 1, 4, 5] {
     expect arranged.record(position).value == samples.value_of(nodes, id).bytes
-    expect written.origins.get(arranged.offset(position)) == source.offset(id)
+    expect written.origins[position] == id
   }
 
   expect arranged.count() == 7 and arranged.root == 3 and layout.size == written.bytes.size
