@@ -26,6 +26,16 @@ pub fn arrange(source: File, examples: [Example], limits: Limits) -> Arranged {
     lookup.value_at(result.bytes, route) == lookup.value_at(source.bytes, route)
   }
 
+  // No record or copy becomes writable, or stops being so.
+  claim every route: Route {
+    rules.mark_at(result.bytes, route) == rules.mark_at(source.bytes, route)
+  }
+
+  // No two records become one, so a write never shows up at a path that led elsewhere.
+  claim every first: Route {
+    every second: Route { rules.stays_apart(source.bytes, result.bytes, first, second) }
+  }
+
   // The counts are those of the two files, and their total doesn't rise.
   claim reading.are_counts(result.before, source.bytes, examples, limits.window)
   claim reading.are_counts(result.after, result.bytes, examples, limits.window)

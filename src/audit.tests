@@ -87,3 +87,22 @@ test "a lost record is noticed, even if it's unreachable and a copy has taken it
   expect after.size == before.size
   expect not passes(before, after, [0, each(0..4), each(0..4)])
 }
+
+test "two records with the same value can't become one, even if the other is left in the file" {
+  is_writable = each(true, false)
+  before = twins(is_writable, "2", ["1", "2"])
+  expect passes(before, before, [0, 1, 2])
+  expect not passes(before, twins(is_writable, "1", ["1"]), [0, each(0..4)])
+  expect not passes(before, twins(is_writable, "1", ["1", "2"]), [0, each(0..4), each(0..4)])
+}
+
+test "neither a small record nor its copy can become writable" {
+  before = diamond()
+  var written = with_copy_of(before, 3)
+  expect passes(before, written.bytes, written.origins)
+
+  id = each(written.origins.find(3), written.origins.find_last_where(origin => origin == 3))
+  offset = file.parse(written.bytes).offset(id else panic("record 3 is there twice"))
+  written.bytes[offset] = 'W'
+  expect not passes(before, written.bytes, written.origins)
+}

@@ -92,3 +92,14 @@ pub spec fn stays_single(
   kept = record.at(after, new_offset) else return false
   lookup.place(after, second) == new_offset and kept.is_writable == met.is_writable
 }
+
+// Routes that led to different records still do, even if those hold the same value.
+pub spec fn stays_apart(before: [u8], after: [u8], first: [List<u8>], second: [List<u8>]) -> Bool {
+  lookup.place(before, first) == lookup.place(before, second)
+    or lookup.place(after, first) != lookup.place(after, second)
+}
+
+// Whether a route ends at a writable record, or none if it finds nothing.
+pub spec fn mark_at(bytes: [u8], route: [List<u8>]) -> Bool? {
+  (try record.at(bytes, try lookup.place(bytes, route))).is_writable
+}
