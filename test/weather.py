@@ -1,6 +1,7 @@
 #!/usr/bin/env python3
 """Runs the built program on a 230 MB archive, and judges it with a reader written from README.md."""
 import collections
+import filecmp
 import os
 import re
 import struct
@@ -77,9 +78,16 @@ while waiting:
             waiting.append(target)
         assert origins.setdefault(target, original.links[name]) == original.links[name]
 
+# Every record of the archive is reachable, so the walk has met all of the old ones.
+assert set(origins.values()) == old[1].keys()
+
 copied = [old[1][origin] for origin, count in collections.Counter(origins.values()).items() if count > 1]
 assert copied and all(record.kind == b"R" and record.size <= 1024 for record in copied)
 assert 0 < os.path.getsize("new") - os.path.getsize("old") <= ALLOWANCE
+
+# The planner runs on several cores, and still has to give the same file each time.
+assert run("arrange", "old", "examples.txt", "-o", "again", "--allowance", str(ALLOWANCE)) == report
+assert filecmp.cmp("new", "again", shallow=False)
 
 before, after = total_requests(old, "examples.txt"), total_requests(new, "examples.txt")
 assert re.search(f"^requests +{before:,} +{after:,}$", report, re.MULTILINE), report
