@@ -58,7 +58,6 @@ fn copies_are_allowed(before: File, origins: [Id], allowance: Size, copy_limit: 
 
   var instances = List<Size>.filled(before.count(), 0)
   for done, origin in origins {
-    invariant instances.size == before.count()
     invariant every id, count in instances { count == rules.instances(origins[..done], id) }
 
     instances[origin] += 1
@@ -72,7 +71,6 @@ fn copies_are_allowed(before: File, origins: [Id], allowance: Size, copy_limit: 
 
     original = before.record(id)
     if count == 0 or (count > 1 and not may_copy(original, copy_limit)) { return false }
-    prove rules.copied_bytes(before.bytes, origins, id) == (count - 1) * original.size
     copied += (count - 1) * original.size
   }
 

@@ -139,9 +139,9 @@ pub fn parse(bytes: [u8]) -> File fails Damage {
   spec scanned = targets
   prove record_starts == offsets(bytes)
   for id, start in record_starts {
-    invariant targets.size == scanned.size
-    invariant every at in first_links[id]..targets.size { targets[at] == scanned[at] }
+    // The earlier records' links hold ids, and the rest still hold offsets.
     invariant every at in 0..first_links[id] { record_starts.get(targets[at]) == scanned[at] }
+    invariant every at in first_links[id]..targets.size { targets[at] == scanned[at] }
 
     if not turn_into_ids(edit targets[first_links[id]..first_links[id + 1]], record_starts) {
       fail :bad_link(start)

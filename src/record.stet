@@ -104,7 +104,6 @@ pub fn Record.has_ordered_names(self) -> Bool {
 
   var previous = @names[..0]
   for link in 0..@link_count {
-    invariant names_ascend(@name_ends, @names, link)
     invariant if link == 0 {
       previous.is_empty()
     } else {

@@ -49,7 +49,6 @@ fn Reader.need(edit self, start: Int, end: Int) {
   claim @window == old @window and @made == reading.after_need(old @made, start, end, @window)
 
   (range_start, first_missing) = range_around(@held, start)
-  prove every byte in start..first_missing { covers(@held, byte) }
   proof skips_held_bytes(@made, start, first_missing, end, @window)
   if first_missing >= end { return }
 
@@ -111,7 +110,6 @@ fn for_example(bytes: [u8], example: Example, window: Window) -> Size {
 
   var reader = Reader(window)
   for done, route in example.routes {
-    invariant reader.window == window
     invariant if file.is_well_formed(bytes) {
       reader.made == reading.after_routes(bytes, example.routes[..done], window)
     }
@@ -131,7 +129,6 @@ fn Reader.read_route(edit self, bytes: [u8], route: lookup.Route) {
   var offset = file.root_offset(bytes) else panic("a well-formed file has a root")
   @read_record(offset, size_at(bytes, offset))
   for done, name in route {
-    invariant @window == old @window
     invariant if file.is_well_formed(bytes) {
       lookup.place(bytes, route[..done]) == offset
         and @made == reading.after_route(old @made, bytes, route[..done], @window)

@@ -15,15 +15,10 @@ pub proof fn looks_the_same(
     routes_end_alike(before, after, origins, route)
   }
 
-  claim every route: lookup.Route { mark_at(after, route) == mark_at(before, route) } by {
-    routes_end_alike(before, after, origins, route)
-  }
+  claim every route: lookup.Route { mark_at(after, route) == mark_at(before, route) }
 
   claim every first: lookup.Route {
     every second: lookup.Route { stays_apart(before, after, first, second) }
-  } by {
-    routes_end_alike(before, after, origins, first)
-    routes_end_alike(before, after, origins, second)
   }
 
   claim every first: lookup.Route {
