@@ -132,6 +132,25 @@ test "a copy has to fit in --copy-limit, which is 1K unless it's given" with sce
   })
 }
 
+test "the report accounts for a copy" with scenarios {
+  with_tool(() => {
+    expect growth(200, "--allowance 300") == 200
+
+    // The shared record already came with the second branch, and its copy comes with the first.
+    expect run_command("arrange shared both -o new --window 3000 --allowance 300").stdout == """
+                         before  after
+      requests                5      4
+      per example          2.50   2.00
+      slowest example         3      2
+      bytes in the file   6,421  6,621
+
+      Examples: 1 faster, 0 slower, 1 the same.
+      Copies: 1, using 200 of the 300 bytes allowed.
+
+      """
+  })
+}
+
 test "--window is 16K unless it's given" with scenarios {
   with_tool(() => {
     (size, count) = each((16_384, 1), (16_385, 2))
