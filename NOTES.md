@@ -15,8 +15,9 @@ SPEC.md is a brief, so these were decided here. Each is the owner's to change.
 1. Every lookup returns exactly the same value from the new file, whether or not it was among the
    examples. One that found nothing still finds nothing.
 2. The examples, taken together, never need more round trips than they did before.
-3. The file never grows by more than the allowance.
+3. The copies never add up to more than the allowance, and the file never grows by more.
 4. A writable record is never duplicated, so a change to it is seen by every path that leads to it.
+   No two records become one, and none becomes writable or stops being so.
 5. Only small records are duplicated, and no record is lost.
 6. A damaged input is refused, and a run that fails never leaves half a file or harms an input.
 

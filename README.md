@@ -78,23 +78,44 @@ the rest of the record if that's more. It keeps what it has fetched until its li
 
 ## What's proved
 
-`arrange` checks each of these on every run, before it saves. It's proved that it can only save
-bytes that pass, and that passing means:
+**Checked on every run.** The planner and the writer aren't proved. `arrange` checks their work
+before it saves. It's proved that it can only save bytes that pass, or the old bytes, and that
+either way:
 
+- The new file is well formed.
 - Every path, among the examples or not, gives the same value from both files, or nothing from both.
-- Paths that met at a writable record, or at one over the copy limit, still meet at a single record,
-  which is writable just if it was before.
-- The file has grown by no more than the allowance.
-- The examples' total of requests hasn't risen. If the plan doesn't lower it, the old bytes are
-  saved. Failing any of the other checks would be a bug, and stops the program with nothing written.
+  The record that it ends at is writable just if it was before.
+- Paths that led to different records still do, even if those hold the same value.
+- Paths that met at a writable record, or at one over the copy limit, still meet at a single record.
+- Every old record is in the new file, even an unreachable one, and nothing else is but copies of
+  read-only records within the copy limit.
+- The copies' sizes add up to no more than the allowance, and the file has grown by no more.
+- The examples' total of requests hasn't risen.
 
-The proofs take the program's own code for following a link and for counting requests as the meaning
-of those words. That code is only tested, against plain versions and a separate reader in Python. It
-is proved that no bytes can crash the code that reads a single record.
+If the plan doesn't lower that total, the old bytes are saved. Failing any other check would be a
+bug, and stops the program with nothing written. That this doesn't happen is only tested.
 
-It's checked on every run that the new file is well formed. These are only tested: that no record is
-lost (even an unreachable one), that the plans are good, that damaged files are refused, that a crash
-leaves the old output or the new, and the reading of options, examples and listings.
+**Proved of the code itself:**
+
+- A file is accepted just if it follows the format above. No bytes can crash the code that reads a
+  single record.
+- In such a file, the search for a link by its name finds what trying every link would, and a value
+  that `get` prints is the one that the rules above speak of.
+- Each example's requests are counted as the reader above would make them.
+- `arrange` works on the file, the examples and the three sizes that its options hold. It saves
+  before it prints its report.
+- The only writes are `arrange`'s and `pack`'s saves to `--out`, once the system has said that it
+  isn't one of the inputs. Another program could still change that in between.
+
+**Where the proofs stop.** They take these as the meaning of their words: the code that picks out the
+root's offset and a record's fields (`root_offset`, `at`, `target` and `name_at`), and the plain
+definitions in src/file.stet, src/record.stet, src/lookup.stet, src/reading.stet and src/rules.stet.
+The code that's proved against them is also tested against bytes and counts worked by hand, and a
+separate reader in Python.
+
+**Only tested:** that the plans are good and the same each time, that a crash leaves the old output
+or the new, what `pack` writes, the text of reports and messages, the options' defaults, and the
+reading of the command line, paths, examples and listings.
 
 ## How it plans
 
@@ -106,3 +127,4 @@ src/planner.stet runs these steps for a few group sizes, and keeps the best resu
 4. src/copies.stet spends the allowance where it saves the most requests for each byte.
 
 src/layout.stet writes the result, and src/audit.stet checks it without trusting any of them.
+src/arrange.stet has the main claims, and src/proofs/ has the lemmas behind them.

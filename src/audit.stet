@@ -5,7 +5,7 @@ import ./file { File, Id }
 import ./record { Record }
 import ./rules
 
-// The one rule for what may be duplicated.
+// What may be duplicated. The planner asks this too, so the claims have their own wording of it.
 pub fn may_copy(original: Record, copy_limit: Size) -> Bool {
   not original.is_writable and original.size <= copy_limit
 }
