@@ -97,8 +97,8 @@ bug, and stops the program with nothing written. That this doesn't happen is onl
 
 **Proved of the code itself:**
 
-- A file is accepted just if it follows the format above. No bytes can crash the code that reads a
-  single record.
+- A file is accepted just if it follows the format above. No bytes can crash the code that decides
+  that, short of running out of memory.
 - In such a file, the search for a link by its name finds what trying every link would, and a value
   that `get` prints is the one that the rules above speak of.
 - Each example's requests are counted as the reader above would make them.

@@ -112,7 +112,8 @@ pub fn header(size: Size, root_offset: Size) -> List<u8> {
 pub fn root_offset(bytes: [u8]) -> Size? { Size.of(try bytes.le_i64(16)) }
 
 pub fn parse(bytes: [u8]) -> File fails Damage {
-  // Every damaged file is refused, and no other is.
+  // Every damaged file is refused, without a crash, and no other is.
+  claim never panics
   claim succeeds == is_well_formed(bytes)
   claim if succeeds { result.bytes == bytes }
 
