@@ -67,6 +67,8 @@ fn copies_are_allowed(before: File, origins: [Id], allowance: Size, copy_limit: 
   for id, count in instances {
     invariant copied
       == range_list(0, id).sum(each => rules.copied_bytes(before.bytes, origins, each))
+
+    // Each earlier record is there, and was only copied if it may be.
     invariant every earlier in 0..id { rules.is_kept(before.bytes, origins, earlier, copy_limit) }
 
     original = before.record(id)

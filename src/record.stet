@@ -104,6 +104,7 @@ pub fn Record.has_ordered_names(self) -> Bool {
 
   var previous = @names[..0]
   for link in 0..@link_count {
+    // The order is transitive, so each name only has to be compared with the one before it.
     invariant if link == 0 {
       previous.is_empty()
     } else {
