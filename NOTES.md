@@ -33,4 +33,6 @@ SPEC.md is a brief, so these were decided here. Each is the owner's to change.
 - Empty names in a path are skipped, so `/a//b/` is `/a/b`.
 - `get` prints a value's exact bytes, with no newline added.
 - An output that is one of the inputs is refused. Any other existing file is replaced.
+- `arrange` also refuses an output that its standard output or standard error leads to, as in
+  `-o /dev/stdout | gzip`, since the report would spoil the file. `pack` prints nothing, and allows it.
 - The report is printed after the file is saved, so losing the report doesn't lose the file.

@@ -113,6 +113,21 @@ fn refuse_to_replace(source: cli.File, out: cli.File) fails Stop {
   }
 }
 
+// Whether it's the file or the pipe behind a standard stream. /dev/null or a terminal keeps nothing
+// that could be spoiled.
+fn is_printed_to(path: Path) -> Bool {
+  found = io.stat(path) else return false
+  found.kind != :char_device
+    and (io.is_same_file(path, "/dev/stdout") or io.is_same_file(path, "/dev/stderr"))
+}
+
+fn refuse_to_mix(out: cli.File) fails Stop {
+  is_mixed = is_printed_to(out.path()) catch e { fail Stop { code: 3, message: e.unquoted() } }
+  if is_mixed {
+    fail bad_input(out, "the report or a note would be mixed into this output")
+  }
+}
+
 fn save(out: cli.File, bytes: [u8]) fails Stop {
   io.save(out.path(), bytes) catch e { fail Stop { code: 3, message: e.unquoted() } }
 }
@@ -159,6 +174,7 @@ fn run_arrange(source: cli.File, examples_source: cli.File, options: Arrange) fa
 
   refuse_to_replace(source, options.out)
   refuse_to_replace(examples_source, options.out)
+  refuse_to_mix(options.out)
   bytes = read(source)
   packed = parse(source, bytes)
   arranged = arrange.arrange(packed, read_examples(examples_source, packed), limits)
