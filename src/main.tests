@@ -1,6 +1,7 @@
 // These tests run the real main on a simulated machine.
 import server/scenarios {
-  CommandResult, check_all_or_nothing, check_concurrent, read_file_bytes, run_command, write_file,
+  CommandResult, check_all_or_nothing, check_concurrent, main_host, read_file_bytes, run_command,
+  write_file,
 }
 import ./samples { Node }
 import ./record
@@ -43,6 +44,14 @@ test "pack says why it can't, and writes nothing" with scenarios {
       == refusal(2, "records: the output would replace this input")
     expect run_command("pack records -o x/new").exit_code == 3
     expect read_file_bytes("new") is none and read_file_bytes("records") == copy records.bytes
+  })
+}
+
+test "an output in a forbidden folder can't be written" with scenarios {
+  with_tool(() => {
+    write_file("theirs/new", "old")
+    main_host().edit_disk(disk => { disk.denied = ["theirs", "theirs/new"] })
+    expect run_command("pack records -o theirs/new") == refusal(3, "theirs/new: access is denied")
   })
 }
 
