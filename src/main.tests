@@ -1,4 +1,5 @@
 // These tests run the real main on a simulated machine.
+import file_details
 import server/scenarios {
   CommandResult, check_all_or_nothing, check_concurrent, main_host, read_file_bytes, run_command,
   write_file,
@@ -44,14 +45,6 @@ test "pack says why it can't, and writes nothing" with scenarios {
       == refusal(2, "records: the output would replace this input")
     expect run_command("pack records -o x/new").exit_code == 3
     expect read_file_bytes("new") is none and read_file_bytes("records") == copy records.bytes
-  })
-}
-
-test "an output in a forbidden folder can't be written" with scenarios {
-  with_tool(() => {
-    write_file("theirs/new", "old")
-    main_host().edit_disk(disk => { disk.denied = ["theirs", "theirs/new"] })
-    expect run_command("pack records -o theirs/new") == refusal(3, "theirs/new: access is denied")
   })
 }
 
@@ -231,4 +224,39 @@ test "two commands at once act as if one ran after the other" (
   second: Concurrent,
 ) with scenarios {
   with_tool(() => check_concurrent(first.arguments, second.arguments))
+}
+
+// Names that can be neither read nor written, once `with_obstacles` has set them up.
+table Obstacle | path: Text {
+  denied       | "theirs/new"
+  looping_link | "loop"
+  long_name    | "x".repeat(300)
+  folder       | "theirs"
+  below_file   | "notes/new"
+  no_folder    | "x/new"
+}
+
+fn with_obstacles(scene: fn()) {
+  with_tool(() => {
+    write_file("theirs/new", "old")
+    file_details.make_symlink("loop", "loop")
+    main_host().edit_disk(disk => { disk.denied = ["theirs/new"] })
+    scene()
+  })
+}
+
+test "whatever is wrong with a name, the code is 2 for an input and 3 for the output"
+    with scenarios {
+  with_obstacles(() => {
+    bad = each(Obstacle.all).path
+    (arguments, code) = each(
+      ("pack {bad} -o notes", 2),
+      ("arrange {bad} wanted -o notes", 2),
+      ("arrange file {bad} -o notes", 2),
+      ("pack records -o {bad}", 3),
+      ("arrange file wanted -o {bad}", 3),
+    )
+    ended = run_command(arguments)
+    expect ended.exit_code == code and ended.stderr.contains("slowlink: {bad}: ")
+  })
 }
