@@ -59,8 +59,11 @@ fn bad_input(source: cli.File, reason: Str) -> Stop {
   Stop { code: 2, message: "{source.text()}: {reason}" }
 }
 
+fn cannot_read(e: io.Error) -> Stop { Stop { code: 2, message: e.unquoted() } }
+fn cannot_write(e: io.Error) -> Stop { Stop { code: 3, message: e.unquoted() } }
+
 fn read(source: cli.File) -> List<u8> fails Stop {
-  io.read(source.path()) catch e { fail Stop { code: 2, message: e.unquoted() } }
+  io.read(source.path()) catch e { fail cannot_read(e) }
 }
 
 fn parse(source: cli.File, bytes: [u8]) -> File fails Stop {
@@ -95,7 +98,7 @@ fn parse_window(text: Str) -> Window fails Stop {
 }
 
 fn print(output: [u8]) fails Stop {
-  io.write_stdout(output) catch e { fail Stop { code: 3, message: e.unquoted() } }
+  io.write_stdout(output) catch e { fail cannot_write(e) }
 }
 
 // Whether the system has said that these aren't the same file.
@@ -104,10 +107,9 @@ spec fn is_apart(input: Path, output: Path) -> Bool {
 }
 
 fn refuse_to_replace(source: cli.File, out: cli.File) fails Stop {
-  is_same = io.is_same_file(source.path(), out.path()) catch e {
-    fail Stop { code: 2, message: e.unquoted() }
-  }
-
+  // The comparison can fail for either file, so the output is tried alone first.
+  _ = io.stat(out.path()) catch e { fail cannot_write(e) }
+  is_same = io.is_same_file(source.path(), out.path()) catch e { fail cannot_read(e) }
   if is_same {
     fail bad_input(source, "the output would replace this input")
   }
@@ -122,14 +124,14 @@ fn is_printed_to(path: Path) -> Bool {
 }
 
 fn refuse_to_mix(out: cli.File) fails Stop {
-  is_mixed = is_printed_to(out.path()) catch e { fail Stop { code: 3, message: e.unquoted() } }
+  is_mixed = is_printed_to(out.path()) catch e { fail cannot_write(e) }
   if is_mixed {
     fail bad_input(out, "the report or a note would be mixed into this output")
   }
 }
 
 fn save(out: cli.File, bytes: [u8]) fails Stop {
-  io.save(out.path(), bytes) catch e { fail Stop { code: 3, message: e.unquoted() } }
+  io.save(out.path(), bytes) catch e { fail cannot_write(e) }
 }
 
 fn run_arrange(source: cli.File, examples_source: cli.File, options: Arrange) fails Stop {
