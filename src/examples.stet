@@ -37,3 +37,7 @@ test "each line with a path is an example" {
   expect found[1].routes[0] == [copy "d#e".bytes]
   expect parse("/a\n/b c") fails BadPath { line: 2 }
 }
+
+test "a byte-order mark isn't part of the first path" {
+  expect parse("\u{feff}/a\r\n") == parse("/a")
+}
