@@ -260,3 +260,30 @@ test "whatever is wrong with a name, the code is 2 for an input and 3 for the ou
     expect ended.exit_code == code and ended.stderr.contains("slowlink: {bad}: ")
   })
 }
+
+// The choices that an editor makes as it saves, none of which show on the screen.
+data Editor { adds_mark: Bool, uses_crlf: Bool, ends_last_line: Bool }
+
+fn Editor.saved(self, text: Str) -> Text {
+  start = if @adds_mark { "\u{feff}" } else { "" }
+  whole = if @ends_last_line { "{start}{text}\n" } else { "{start}{text}" }
+  if @uses_crlf { whole.replace("\n", "\r\n") } else { whole }
+}
+
+test "examples and listings mean the same, however an editor saves them" with scenarios {
+  with_tool(() => {
+    editor = Editor {
+      adds_mark: each(false, true),
+      uses_crlf: each(false, true),
+      ends_last_line: each(false, true),
+    }
+
+    write_file("saved", editor.saved(each("", "\n", "# a comment\n") + "/log\n/sea%20ice"))
+    expect run_command("count file saved")
+      == CommandResult { stdout: "2 requests for 2 examples\n" }
+
+    write_file("saved", editor.saved(each("", "\n") + records))
+    expect run_command("pack saved -o new") == CommandResult {}
+    expect read_file_bytes("new") == read_file_bytes("file")
+  })
+}
