@@ -30,6 +30,8 @@ SPEC.md is a brief, so these were decided here. Each is the owner's to change.
 - The same inputs always give the same file.
 - An example's path that finds nothing counts as far as it gets, and standard error says how many
   there were.
+- Lines of examples and listings end with LF or CR LF, and a byte-order mark at the start is ignored.
+  A lone CR doesn't end a line, so examples that only have those count as one reader.
 - Empty names in a path are skipped, so `/a//b/` is `/a/b`.
 - `get` prints a value's exact bytes, with no newline added.
 - An output that is one of the inputs is refused. Any other existing file is replaced.

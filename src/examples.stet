@@ -2,6 +2,7 @@
 
 import parallel
 import ./lookup { Route }
+import ./plain_text
 
 // What one reader looks up, in order. It starts with an empty cache, and keeps all that it fetches.
 pub data Example { routes: List<Route> }
@@ -11,7 +12,7 @@ pub data BadPath { line: Size }
 // comment.
 pub fn parse(text: [u8]) -> List<Example> fails BadPath {
   var examples = List<Example>()
-  for index, line in text.lines() {
+  for index, line in plain_text.lines(text) {
     var routes = List<Route>()
     for word in line.words() {
       if word.starts_with("#") { break }
