@@ -90,7 +90,7 @@ either way:
 - Every old record is in the new file, even an unreachable one, and nothing else is but copies of
   read-only records within the copy limit.
 - The copies' sizes add up to no more than the allowance, and the file has grown by no more.
-- The examples' total of requests hasn't risen.
+- The examples' total of requests has fallen, or else the file is byte for byte the old one.
 
 If the plan doesn't lower that total, the old bytes are saved. Failing any other check would be a
 bug, and stops the program with nothing written. That this doesn't happen is only tested.
@@ -102,8 +102,8 @@ bug, and stops the program with nothing written. That this doesn't happen is onl
 - In such a file, the search for a link by its name finds what trying every link would, and a value
   that `get` prints is the one that the rules above speak of.
 - Each example's requests are counted as the reader above would make them.
-- `arrange` works on the file, the examples and the three sizes that its options hold. It saves
-  before it prints its report.
+- `arrange` and `count` work on the file, the examples and the sizes that their options hold.
+  `arrange` saves before it prints its report.
 - The only writes are `arrange`'s and `pack`'s saves to `--out`, once the system has said that it
   isn't one of the inputs. Another program could still change that in between.
 

@@ -41,6 +41,9 @@ pub fn arrange(source: File, examples: [Example], limits: Limits) -> Arranged {
   claim reading.are_counts(result.after, result.bytes, examples, limits.window)
   claim result.after.sum() <= result.before.sum()
 
+  // Offsets only change for a gain.
+  claim result.after.sum() < result.before.sum() or result.bytes == source.bytes
+
   claim result.bytes.size <= source.bytes.size + limits.allowance
 
   // The new file has all the old records and nothing else, apart from the copies that are allowed.

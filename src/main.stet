@@ -214,6 +214,20 @@ fn run_get(source: cli.File, path: Str) fails Stop {
 }
 
 fn run_count(source: cli.File, examples_source: cli.File, options: Count) fails Stop {
+  // What's counted is the user's examples, on the user's file, with the user's window.
+  claim before requests.for_each(given, _, _) {
+    any io.read(path, _) returned contents { path == source.path() and given == contents }
+  }
+
+  claim before requests.for_each(_, given, _) {
+    any io.read(path, _) returned contents {
+      path == examples_source.path()
+        and any examples.parse(text) returned found { text == contents and given == found }
+    }
+  }
+
+  claim before requests.for_each(_, _, given) { size_in(options.window) == given }
+
   window = parse_window(options.window)
   bytes = read(source)
   packed = parse(source, bytes)
