@@ -114,8 +114,9 @@ The code that's proved against them is also tested against bytes and counts work
 separate reader in Python.
 
 **Only tested:** that the plans are good and the same each time, that a crash leaves the old output
-or the new, what `pack` writes, the text of reports and messages, the options' defaults, and the
-reading of the command line, paths, examples and listings.
+or the new, that nothing printed ends up in the output, what `pack` writes, exit codes, the text of
+reports and messages, the options' defaults, and the reading of the command line, paths, examples and
+listings.
 
 ## How it plans
 
