@@ -8,14 +8,12 @@ import ./plain_text
 pub data Example { routes: List<Route> }
 pub data BadPath { line: Size }
 
-// Each line is an example, with spaces between its paths. A word that starts with # begins a
-// comment.
+// Each line is an example, with spaces between its paths.
 pub fn parse(text: [u8]) -> List<Example> fails BadPath {
   var examples = List<Example>()
   for index, line in plain_text.lines(text) {
     var routes = List<Route>()
-    for word in line.words() {
-      if word.starts_with("#") { break }
+    for word in plain_text.words_before_comment(line) {
       routes.push(lookup.parse_route(word) else fail BadPath { line: index + 1 })
     }
 
@@ -42,3 +40,5 @@ test "each line with a path is an example" {
 test "a byte-order mark isn't part of the first path" {
   expect parse("\u{feff}/a\r\n") == parse("/a")
 }
+
+test "braces are ordinary in an example" { expect parse(`/{a}/b}`) == parse("/%7Ba%7D/b%7D") }
