@@ -56,6 +56,8 @@ pub fn Record.target(self, link: u32) -> Size? {
   Size.of(try @targets.le_i64(target_size * Int(link)))
 }
 
+pub fn Record.name(self, link: u32) -> [u8]? { name_at(@name_ends, @names, link) }
+
 // The number of the link that has this name, found by trying every link.
 pub spec fn Record.link_named(self, name: [u8]) -> u32? {
   scan_for_name(@name_ends, @names, @link_count, name)
