@@ -23,6 +23,17 @@ pub fn parse(text: [u8]) -> List<Example> fails BadPath {
   examples
 }
 
+// Writes lines that `parse` reads back.
+pub fn write(examples: [Example]) -> Text {
+  var lines = ""
+  for example in examples {
+    lines.add(example.routes.map(route => lookup.route_text(route)).join(" "))
+    lines.push('\n')
+  }
+
+  lines
+}
+
 // How many of the paths find nothing in this file.
 pub fn count_missing(bytes: [u8], examples: [Example]) -> Int {
   parallel
@@ -39,6 +50,20 @@ test "each line with a path is an example" {
 
 test "a byte-order mark isn't part of the first path" {
   expect parse("\u{feff}/a\r\n") == parse("/a")
+}
+
+test "only letters, digits and four marks are written as they are" {
+  expect write(parse("//aZ9-._~//é%20%2f%25#+%00/ \t/\n/.."))
+    == "/aZ9-._~/%C3%A9%20%2F%25%23%2B%00 /\n/..\n"
+}
+
+test "written examples read back the same" (lines: List<List<Route>>) {
+  // Every example has a path, and no name is empty.
+  written = lines.filter(routes => not routes.is_empty()).map(routes => Example {
+    routes: routes.map(route => route.filter(name => not name.is_empty())),
+  })
+
+  expect parse(write(written)) == written
 }
 
 test "braces are ordinary in an example" { expect parse(`/{a}/b}`) == parse("/%7Ba%7D/b%7D") }

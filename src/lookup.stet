@@ -18,6 +18,9 @@ pub fn parse_route(path: [u8]) -> Route? {
   route
 }
 
+// Writes a path that `parse_route` reads back.
+pub fn route_text(route: Route) -> Text { "/" + route.map(name => name.percent_encode()).join("/") }
+
 // What a lookup means is defined by these three, which try every link of a record for its name.
 
 // Where the named link of the record at this offset leads.

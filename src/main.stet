@@ -6,9 +6,11 @@ import settings
 import system
 import ./arrange
 import ./examples { Example }
+import ./expansion
 import ./file { File }
 import ./listing
 import ./lookup
+import ./patterns
 import ./planner { Limits }
 import ./report
 import ./requests { Window }
@@ -22,6 +24,7 @@ type Command =
   | pack(listing: cli.File, Pack)  // make a file from a listing of records
   | get(file: cli.File, path: Text)  // print the value at a path, such as /halley/2026
   | count(file: cli.File, examples: cli.File, Count)  // count the requests that examples need
+  | expand(file: cli.File, patterns: cli.File)  // print the readers that patterns stand for
 
 data Arrange {
   out: cli.File,                  // where to write the new file
@@ -79,6 +82,31 @@ fn read_examples(source: cli.File, packed: File) -> List<Example> fails Stop {
   missing = examples.count_missing(packed.bytes, found)
   if missing > 0 {
     io.print_error("slowlink: note: there's nothing at {missing.with_noun("path")} in the examples")
+  }
+
+  found
+}
+
+// Returns the readers that the patterns stand for. A line that stands for none may be a mistake.
+fn read_patterns(source: cli.File, packed: File) -> List<Example> fails Stop {
+  lines = patterns.parse(read(source)) catch patterns.Mistake(mistake) {
+    fail bad_input(source, "line {mistake.line}: {mistake.problem.message}")
+  }
+
+  by_line = expansion.readers(packed.bytes, lines) catch expansion.TooManyTries(excess) {
+    limit = expansion.max_tries.with_commas()
+    fail bad_input(source, "line {excess.line}: more than {limit} names would have to be tried")
+  }
+
+  var found = List<Example>()
+  for number, readers in take by_line {
+    if readers.is_empty() {
+      io.print_error(
+        "slowlink: note: line {lines[number].line} of the patterns stands for no readers"
+      )
+    }
+
+    found.append(readers)
   }
 
   found
@@ -235,12 +263,18 @@ fn run_count(source: cli.File, examples_source: cli.File, options: Count) fails 
   print("{counts.sum().with_noun("request")} for {counts.size.with_noun("example")}\n")
 }
 
+fn run_expand(source: cli.File, patterns_source: cli.File) fails Stop {
+  bytes = read(source)
+  print(examples.write(read_patterns(patterns_source, parse(source, bytes))))
+}
+
 fn run(command: Command) fails Stop {
   match command {
     :arrange(source, examples_source, options) => run_arrange(source, examples_source, options)
     :pack(source, options) => run_pack(source, options)
     :get(source, path) => run_get(source, path)
     :count(source, examples_source, options) => run_count(source, examples_source, options)
+    :expand(source, patterns_source) => run_expand(source, patterns_source)
   }
 }
 

@@ -203,8 +203,9 @@ test "a damaged file is refused by each command that reads one" with scenarios {
     bytes[24 + record.head_size] += 1
     write_file("file", bytes)
     reason = "the record at byte 24 has a link that doesn't lead to a record"
-    expect run_command(each("arrange file wanted -o new", "count file wanted", "get file /"))
-      == refusal(2, "file: {reason}")
+    command =
+      each("arrange file wanted -o new", "count file wanted", "get file /", "expand file wanted")
+    expect run_command(command) == refusal(2, "file: {reason}")
     expect read_file_bytes("new") is none
   })
 }
@@ -253,6 +254,8 @@ test "whatever is wrong with a name, the code is 2 for an input and 3 for the ou
       ("pack {bad} -o notes", 2),
       ("arrange {bad} wanted -o notes", 2),
       ("arrange file {bad} -o notes", 2),
+      ("expand {bad} wanted", 2),
+      ("expand file {bad}", 2),
       ("pack records -o {bad}", 3),
       ("arrange file wanted -o {bad}", 3),
     )
@@ -285,5 +288,70 @@ test "examples and listings mean the same, however an editor saves them" with sc
     write_file("saved", editor.saved(each("", "\n") + records))
     expect run_command("pack saved -o new") == CommandResult {}
     expect read_file_bytes("new") == read_file_bytes("file")
+  })
+}
+
+// Packs "old", a file of two places and their days, with padding between its records.
+fn with_places(scene: fn()) {
+  padding = ".".repeat(400)
+  with_tool(() => {
+    write_file(
+      "listing",
+      """
+        \{"id": "root", "links": \{"halley": "h", "sea ice": "s"}}
+        \{"id": "h", "links": \{"9": "h9", "10": "h10", "status": "st"}}
+        \{"id": "h9", "text": "-31"}
+        \{"id": "pad1", "text": "{padding}"}
+        \{"id": "s", "links": \{"010": "s10", "9": "s9", "\{x}": "s9"}}
+        \{"id": "pad2", "text": "{padding}"}
+        \{"id": "h10", "text": "-28"}
+        \{"id": "st", "text": "up", "writable": true}
+        \{"id": "pad3", "text": "{padding}"}
+        \{"id": "s9", "text": "2 m"}
+        \{"id": "s10", "text": "3 m"}
+        """,
+    )
+    expect run_command("pack listing -o old") == CommandResult {}
+    scene()
+  })
+}
+
+test "expand prints the readers, and notes a line that stands for none" with scenarios {
+  with_places(() => {
+    write_file(
+      "kinds",
+      """
+        # every day of every place
+        /\{place}/\{day:9-10}
+        /\{place}/\{day} /halley/\{day}
+        /\{place}/11
+        //sea%20ice/%7bx%7d/ /
+        """,
+    )
+    readers = """
+      /halley/10
+      /halley/9
+      /sea%20ice/010
+      /sea%20ice/9
+      /halley/10 /halley/10
+      /halley/9 /halley/9
+      /halley/status /halley/status
+      /sea%20ice/9 /halley/9
+      /sea%20ice/%7Bx%7D /
+
+      """
+    note = "slowlink: note: line 4 of the patterns stands for no readers\n"
+    expect run_command("expand old kinds") == CommandResult { stdout: readers, stderr: note }
+
+    write_file("kinds", "")
+    expect run_command("expand old kinds") == CommandResult {}
+  })
+}
+
+test "expand prints no readers if a line has a mistake" with scenarios {
+  with_places(() => {
+    write_file("bad", "/\{place}/9\n/halley/day\{n}\n")
+    expect run_command("expand old bad")
+      == refusal(2, "bad: line 2: {patterns.Problem.bad_blank.message}")
   })
 }

@@ -1,0 +1,37 @@
+#!/bin/sh
+# Runs the built program on patterns at the limit of 5,000,000 names, and on a very long one.
+set -eu
+
+# The root has 2,000 links, to a record with 2,499. That makes 2,000 + 2,000 * 2,499 names to try.
+awk 'function record(id, count, target) {
+  printf "{\"id\": \"%s\", \"links\": {", id
+  for (n = 1; n <= count; n++) printf "%s\"%d\": \"%s\"", (n > 1 ? ", " : ""), n, target
+  print "}}"
+}
+BEGIN { record("root", 2000, "wide"); record("wide", 2499, "narrow"); record("narrow", 1, "narrow") }
+' > records
+"$PROGRAM" pack records -o file
+
+echo '/{a}/{b:7-8}' > most
+"$PROGRAM" expand file most > readers
+test "$(wc -l < readers)" -eq 4000
+
+# Takes the number of the line that's at fault, and then the command.
+refused() {
+  line=$1
+  shift
+  code=0
+  "$PROGRAM" "$@" > output 2> error || code=$?
+  test "$code" -eq 2
+  test ! -s output
+  grep -q ": line $line: more than 5,000,000 names would have to be tried$" error
+}
+
+printf '%s\n' '/{a}/{b:7-8}' '# one more' '/1/1/{c}' > more
+refused 3 expand file more
+
+# A path of 200,000 different blanks, each with one name to try.
+awk 'BEGIN { for (n = 0; n < 200000; n++) printf "/{%d}", n; print "" }' | tr 0-9 a-j > blanks
+{ printf /1/1; cat blanks; } > long
+"$PROGRAM" expand file long > readers
+awk 'BEGIN { for (n = 0; n < 200002; n++) printf "/1"; print "" }' | cmp - readers
