@@ -3,22 +3,30 @@
 import ./audit
 import ./examples { Example }
 import ./file { File, Id }
+import ./layout { Layout }
 import ./lookup { Route }
 import ./planner { Limits }
 import ./reading
-import ./requests
+import ./requests { Window }
 import ./rules
 
-pub data Arranged {
-  bytes: List<u8>,
-  copies: Size,
-  // The requests that each example takes.
-  before: List<Size>,
-  after: List<Size>,
+// The requests that each reader takes.
+pub data Counts { before: List<Size>, after: List<Size> }
+
+fn Counts.saving(self) -> Int { @before.sum() - @after.sum() }
+fn Counts.unchanged(self) -> Counts { Counts { before: @before, after: @before } }
+
+pub data Arranged { bytes: List<u8>, copies: Size, examples: Counts, patterns: Counts }
+
+// The two totals are judged apart, so a saving in one can't pay for a rise in the other.
+pub fn Arranged.is_better(self) -> Bool {
+  (for_examples, for_patterns) = (@examples.saving(), @patterns.saving())
+  for_examples >= 0 and for_patterns >= 0 and (for_examples > 0 or for_patterns > 0)
 }
 
-// Returns the file as it was, unless it finds an arrangement that needs fewer requests.
-pub fn arrange(source: File, examples: [Example], limits: Limits) -> Arranged {
+// Returns the file as it was, unless it finds an arrangement that needs fewer requests. `patterns`
+// has the readers that the patterns stand for.
+pub fn arrange(source: File, examples: [Example], patterns: [Example], limits: Limits) -> Arranged {
   claim file.is_well_formed(result.bytes)
 
   // Every lookup returns the same value, or nothing from both files.
@@ -36,13 +44,18 @@ pub fn arrange(source: File, examples: [Example], limits: Limits) -> Arranged {
     every second: Route { rules.stays_apart(source.bytes, result.bytes, first, second) }
   }
 
-  // The counts are those of the two files, and their total doesn't rise.
-  claim reading.are_counts(result.before, source.bytes, examples, limits.window)
-  claim reading.are_counts(result.after, result.bytes, examples, limits.window)
-  claim result.after.sum() <= result.before.sum()
+  // The counts are those of the two files, and neither total rises.
+  claim reading.are_counts(result.examples.before, source.bytes, examples, limits.window)
+  claim reading.are_counts(result.examples.after, result.bytes, examples, limits.window)
+  claim result.examples.after.sum() <= result.examples.before.sum()
+  claim reading.are_counts(result.patterns.before, source.bytes, patterns, limits.window)
+  claim reading.are_counts(result.patterns.after, result.bytes, patterns, limits.window)
+  claim result.patterns.after.sum() <= result.patterns.before.sum()
 
   // Offsets only change for a gain.
-  claim result.after.sum() < result.before.sum() or result.bytes == source.bytes
+  claim result.examples.after.sum() < result.examples.before.sum()
+    or result.patterns.after.sum() < result.patterns.before.sum()
+    or result.bytes == source.bytes
 
   claim result.bytes.size <= source.bytes.size + limits.allowance
 
@@ -60,8 +73,25 @@ pub fn arrange(source: File, examples: [Example], limits: Limits) -> Arranged {
     }
   }
 
-  before = requests.for_each(source.bytes, examples, limits.window)
-  written = planner.plan(source, examples, limits).write(source)
+  // A plan for all the readers may trade one total for the other, where the examples' own doesn't.
+  if not patterns.is_empty() {
+    together = planner.plan(source, examples + patterns, limits)
+    arranged = carry_out(together, source, examples, patterns, limits)
+    if arranged.is_better() { return arranged }
+  }
+
+  carry_out(planner.plan(source, examples, limits), source, examples, patterns, limits)
+}
+
+// Writes and checks the planned file. Returns the old one if that's no better.
+fn carry_out(
+  plan: Layout,
+  source: File,
+  examples: [Example],
+  patterns: [Example],
+  limits: Limits,
+) -> Arranged {
+  written = plan.write(source)
   if written.bytes.size > source.bytes.size + limits.allowance {
     panic("the planner went over the allowance")
   }
@@ -73,15 +103,30 @@ pub fn arrange(source: File, examples: [Example], limits: Limits) -> Arranged {
     panic("the new file failed its audit")
   }
 
-  after = requests.for_each(written.bytes, examples, limits.window)
-  if after.sum() >= before.sum() {
-    proof rules.unchanged_is_allowed(source, limits.allowance, limits.copy_limit)
-    return Arranged { bytes: source.bytes, copies: 0, before, after: before }
-  }
-
   proof rules.looks_the_same(
     source.bytes, written.bytes, written.origins, limits.allowance, limits.copy_limit,
   )
-  copies = rewritten.count() - source.count()
-  Arranged { copies, bytes: take written.bytes, before, after }
+  arranged = Arranged {
+    copies: rewritten.count() - source.count(),
+    examples: compare(source, rewritten, examples, limits.window),
+    patterns: compare(source, rewritten, patterns, limits.window),
+    bytes: take written.bytes,
+  }
+
+  if arranged.is_better() { return arranged }
+
+  proof rules.unchanged_is_allowed(source, limits.allowance, limits.copy_limit)
+  Arranged {
+    bytes: source.bytes,
+    copies: 0,
+    examples: arranged.examples.unchanged(),
+    patterns: arranged.patterns.unchanged(),
+  }
+}
+
+fn compare(before: File, after: File, readers: [Example], window: Window) -> Counts {
+  Counts {
+    before: requests.for_each(before.bytes, readers, window),
+    after: requests.for_each(after.bytes, readers, window),
+  }
 }

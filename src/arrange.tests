@@ -8,10 +8,10 @@ fn original_of(arranged: File, id: Size) -> Int {
 }
 
 // This goes by the sample's description, and not by the audit. Returns the number of copies.
-fn check_rules(nodes: [Node], wanted: [Example], limits: Limits) -> Size {
+fn check_rules(nodes: [Node], wanted: [Example], limits: Limits, patterns: [Example] = []) -> Size {
   bytes = samples.pack(nodes)
   source = file.parse(bytes)
-  outcome = arrange(source, wanted, limits)
+  outcome = arrange(source, wanted, patterns, limits)
   arranged = file.parse(outcome.bytes)
 
   var instances = List.filled(nodes.size, 0)
@@ -36,16 +36,21 @@ fn check_rules(nodes: [Node], wanted: [Example], limits: Limits) -> Size {
   }
 
   expect copied_bytes <= limits.allowance and outcome.copies == instances.sum() - nodes.size
-  expect requests.for_each(outcome.bytes, wanted, limits.window).sum()
-    <= requests.for_each(bytes, wanted, limits.window).sum()
+  for readers in [wanted, patterns] {
+    expect requests.for_each(outcome.bytes, readers, limits.window).sum()
+      <= requests.for_each(bytes, readers, limits.window).sum()
+  }
 
   // Unless the file is unchanged, the records that nobody reads come last, in their old order.
-  read = Traffic(source, wanted).ids
-  unread = List.filled_by(nodes.size, id => id).filter(id => not read.has(id))
+  // That's nobody among the examples, if it fell back on their own plan.
   order = List.filled_by(arranged.count(), id => original_of(arranged, id))
-  expect outcome.bytes == bytes or order.last_items(unread.size) == unread
+  expect outcome.bytes == bytes or [wanted + patterns, copy wanted].any(readers => {
+    read = Traffic(source, readers).ids
+    unread = List.filled_by(nodes.size, id => id).filter(id => not read.has(id))
+    order.last_items(unread.size) == unread
+  })
 
-  expect arrange(source, wanted, limits).bytes == outcome.bytes
+  expect arrange(source, wanted, patterns, limits).bytes == outcome.bytes
   outcome.copies
 }
 
@@ -94,17 +99,94 @@ test "a chain that runs backward is turned around, and then left alone" {
   wanted = examples.parse("/0".repeat(49))
   limits = Limits { window: 1000, allowance: 0, copy_limit: 0 }
   bytes = samples.pack(nodes)
-  first = arrange(file.parse(bytes), wanted, limits)
+  first = arrange(file.parse(bytes), wanted, [], limits)
 
   // The first request brings records 0 to 33. The other 16 are read backward, one to a request.
-  expect first.before == [17] and first.after == [2]
+  expect first.examples == Counts { before: [17], after: [2] }
 
-  second = arrange(file.parse(first.bytes), wanted, limits)
-  expect second.bytes == first.bytes and second.after == [2]
+  second = arrange(file.parse(first.bytes), wanted, [], limits)
+  expect second.bytes == first.bytes and second.examples.after == [2]
 }
 
 test "with no examples, the file is unchanged" {
   bytes = samples.pack([Node { links: [2] }, Node {}, Node {}])
   limits = Limits { window: 1000, allowance: 1000, copy_limit: 1000 }
-  expect arrange(file.parse(bytes), [], limits).bytes == bytes
+  expect arrange(file.parse(bytes), [], [], limits).bytes == bytes
+}
+
+// A job, and a second set of readers to stand for the patterns'.
+fn random_job_with_patterns(seed: u32) -> (samples.Job, List<Example>) {
+  var rng = random.new(seed)
+  job = if rng.chance(0.5) {
+    samples.random_job_with_copies(seed)
+  } else {
+    nodes = samples.random_nodes(edit rng)
+    limits = Limits { window: 1 + rng.below(500), allowance: rng.below(400), copy_limit: 100 }
+    samples.Job { examples: samples.random_examples(edit rng, nodes), nodes, limits }
+  }
+
+  readers = samples.random_examples(edit rng, job.nodes)
+  (job, readers)
+}
+
+test "every rule holds with patterns too" (seed: u32) {
+  (job, readers) = random_job_with_patterns(seed)
+  _ = check_rules(job.nodes, job.examples, job.limits, readers)
+}
+
+type Choice = all_readers | examples_alone | old_bytes
+
+// Checks which file is saved, by the rule in NOTES.md.
+fn check_choice(nodes: [Node], wanted: [Example], readers: [Example], limits: Limits) -> Choice {
+  bytes = samples.pack(nodes)
+  source = file.parse(bytes)
+  outcome = arrange(source, wanted, readers, limits)
+  expect outcome.is_better() == (outcome.bytes != bytes)
+
+  proposals: List<(Choice, List<u8>)> = [
+    (:all_readers, planner.plan(source, wanted + readers, limits).write(source).bytes),
+    (:examples_alone, planner.plan(source, wanted, limits).write(source).bytes),
+  ]
+  for (choice, proposed) in proposals {
+    changes = [wanted[..], readers[..]].map(group => {
+      requests.for_each(proposed, group, limits.window).sum()
+        - requests.for_each(bytes, group, limits.window).sum()
+    })
+
+    if changes.all(change => change <= 0) and changes.any(change => change < 0) {
+      expect outcome.bytes == proposed
+      return choice
+    }
+  }
+
+  expect outcome.bytes == bytes
+  :old_bytes
+}
+
+test "the first plan that lowers a total and raises neither is saved" (seed: u32) {
+  (job, readers) = random_job_with_patterns(seed)
+  _ = check_choice(job.nodes, job.examples, readers, job.limits)
+}
+
+// Only about one random file in 400 needs the second plan.
+test "the examples' own plan is saved when the patterns would crowd them out" {
+  // The window has room for the root and either the large record or both small ones.
+  small = Node { padding: 30 }
+  nodes = [Node { links: [1, 2, 3] }, small, Node { padding: 100 }, small]
+  limits = Limits { window: 200, allowance: 0, copy_limit: 0 }
+  (lines, choice) =
+    each(("/2", Choice.all_readers), ("/0\n/2", :examples_alone), ("/0", :old_bytes))
+  many = examples.parse("/1\n".repeat(100))
+  expect check_choice(nodes, examples.parse(lines), many, limits) == choice
+}
+
+test "neither total rises by one request, however many the other would save" {
+  // The window has room for the root and one of its two records.
+  bytes = samples.pack([Node { links: [1, 2] }, Node { padding: 100 }, Node { padding: 100 }])
+  limits = Limits { window: 200, allowance: 1000, copy_limit: 1000 }
+  (one, many) = (examples.parse("/0"), examples.parse("/1\n".repeat(1000)))
+  source = file.parse(bytes)
+  expect arrange(source, one, many, limits).bytes == bytes
+  expect arrange(source, many, one, limits).bytes == bytes
+  expect arrange(source, [], many, limits).patterns.saving() == 1000
 }

@@ -166,21 +166,21 @@ fn run_arrange(source: cli.File, examples_source: cli.File, options: Arrange) fa
   // What's saved is what `arrange` returned, so its claims are about the file on the disk.
   claim before io.save(path, saved, _) {
     path == options.out.path()
-      and any arrange.arrange(_, _, _) returned arranged { saved == arranged.bytes }
+      and any arrange.arrange(_, _, _, _) returned arranged { saved == arranged.bytes }
   }
 
   // Those claims are about the user's limits, and the user's file and examples.
-  claim before arrange.arrange(_, _, given) {
+  claim before arrange.arrange(_, _, _, given) {
     size_in(options.window) == given.window
       and size_in(options.allowance) == given.allowance
       and size_in(options.copy_limit) == given.copy_limit
   }
 
-  claim before arrange.arrange(given, _, _) {
+  claim before arrange.arrange(given, _, _, _) {
     any io.read(path, _) returned contents { path == source.path() and given.bytes == contents }
   }
 
-  claim before arrange.arrange(_, given, _) {
+  claim before arrange.arrange(_, given, _, _) {
     any io.read(path, _) returned contents {
       path == examples_source.path()
         and any examples.parse(text) returned found { text == contents and given == found }
@@ -207,7 +207,7 @@ fn run_arrange(source: cli.File, examples_source: cli.File, options: Arrange) fa
   refuse_to_mix(options.out)
   bytes = read(source)
   packed = parse(source, bytes)
-  arranged = arrange.arrange(packed, read_examples(examples_source, packed), limits)
+  arranged = arrange.arrange(packed, read_examples(examples_source, packed), [], limits)
   save(options.out, arranged.bytes)
   print(report.text(arranged, bytes.size, limits))
 }

@@ -1,11 +1,11 @@
 // Compares the requests before and after, for a person to read.
 
 import unicode
-import ./arrange { Arranged }
+import ./arrange { Arranged, Counts }
 import ./planner { Limits }
 
 pub fn text(arranged: Arranged, old_size: Size, limits: Limits) -> Text {
-  (before, after) = (arranged.before[..], arranged.after[..])
+  (before, after) = (arranged.examples.before[..], arranged.examples.after[..])
   var fewer = 0, more = 0
   for example, count in before {
     if after[example] < count { fewer += 1 }
@@ -23,7 +23,7 @@ pub fn text(arranged: Arranged, old_size: Size, limits: Limits) -> Text {
   var report = unicode.format_table(rows, [:left, :right, :right])
   report.add("\nExamples: {fewer.with_commas()} faster, {more.with_commas()} slower, ")
   report.add("{(before.size - fewer - more).with_commas()} the same.\n")
-  if after == before {
+  if not arranged.is_better() {
     report.add("No better arrangement was found, so the new file is the same as the old.\n")
   } else {
     added = arranged.bytes.size - old_size
@@ -44,8 +44,8 @@ test "an example that got slower is owned up to" {
   arranged = Arranged {
     bytes: List.filled(1100, u8(0)),
     copies: 2,
-    before: [1000, 2, 3],
-    after: [4, 3, 3],
+    examples: Counts { before: [1000, 2, 3], after: [4, 3, 3] },
+    patterns: Counts { before: [], after: [] },
   }
 
   expect text(arranged, 1000, Limits { window: 100, allowance: 2048, copy_limit: 50 }) == """
