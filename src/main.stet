@@ -28,6 +28,7 @@ type Command =
 
 data Arrange {
   out: cli.File,                  // where to write the new file
+  patterns: cli.File?,            // patterns of other readers to plan for
   window: Text = default_window,  // how many bytes a reader asks for at once
   allowance: Text = "0",          // how many bytes copies of records may add
   copy_limit: Text = "1K",        // the size of the largest record that may be copied
@@ -47,6 +48,7 @@ Command is cli.Cli
 
 Arrange is cli.Cli {
   out as "-o --out FILE"
+  patterns as "--patterns PATTERNS"
   window as "--window SIZE"
   allowance as "--allowance SIZE"
   copy_limit as "--copy-limit SIZE"
@@ -187,10 +189,12 @@ fn run_arrange(source: cli.File, examples_source: cli.File, options: Arrange) fa
     }
   }
 
-  // The one write is a whole-file save, to a file that was found to be neither input.
+  // The one write is a whole-file save, to a file that was found to be none of the inputs.
   claim never uses files except [files.read, io.save]
   claim before io.save(path, _, _) {
-    is_apart(source.path(), path) and is_apart(examples_source.path(), path)
+    is_apart(source.path(), path)
+      and is_apart(examples_source.path(), path)
+      and if options.patterns is some(given) { is_apart(given.path(), path) }
   }
 
   // The report comes after the file is saved.
@@ -204,12 +208,15 @@ fn run_arrange(source: cli.File, examples_source: cli.File, options: Arrange) fa
 
   refuse_to_replace(source, options.out)
   refuse_to_replace(examples_source, options.out)
+  if options.patterns is some(given) { refuse_to_replace(given, options.out) }
   refuse_to_mix(options.out)
   bytes = read(source)
   packed = parse(source, bytes)
-  arranged = arrange.arrange(packed, read_examples(examples_source, packed), [], limits)
+  wanted = read_examples(examples_source, packed)
+  readers = if options.patterns is some(given) { read_patterns(given, packed) } else { [] }
+  arranged = arrange.arrange(packed, wanted, readers, limits)
   save(options.out, arranged.bytes)
-  print(report.text(arranged, bytes.size, limits))
+  print(report.text(arranged, bytes.size, limits, has_patterns: options.patterns is not none))
 }
 
 fn run_pack(source: cli.File, options: Pack) fails Stop {

@@ -4,14 +4,9 @@ import unicode
 import ./arrange { Arranged, Counts }
 import ./planner { Limits }
 
-pub fn text(arranged: Arranged, old_size: Size, limits: Limits) -> Text {
+pub fn text(arranged: Arranged, old_size: Size, limits: Limits, has_patterns: Bool) -> Text {
   (before, after) = (arranged.examples.before[..], arranged.examples.after[..])
-  var fewer = 0, more = 0
-  for example, count in before {
-    if after[example] < count { fewer += 1 }
-    if after[example] > count { more += 1 }
-  }
-
+  (fewer, more) = faster_and_slower(arranged.examples)
   rows: List<List<Text>> = [
     ["", "before", "after"],
     ["requests", before.sum().with_commas(), after.sum().with_commas()],
@@ -23,6 +18,7 @@ pub fn text(arranged: Arranged, old_size: Size, limits: Limits) -> Text {
   var report = unicode.format_table(rows, [:left, :right, :right])
   report.add("\nExamples: {fewer.with_commas()} faster, {more.with_commas()} slower, ")
   report.add("{(before.size - fewer - more).with_commas()} the same.\n")
+  if has_patterns { report.add(patterns_line(arranged.patterns)) }
   if not arranged.is_better() {
     report.add("No better arrangement was found, so the new file is the same as the old.\n")
   } else {
@@ -32,6 +28,22 @@ pub fn text(arranged: Arranged, old_size: Size, limits: Limits) -> Text {
   }
 
   report
+}
+
+fn patterns_line(counts: Counts) -> Text {
+  (_, slower) = faster_and_slower(counts)
+  "Patterns: {counts.before.size.with_noun("reader")}, {counts.before.sum().with_noun("request")} "
+    + "before and {counts.after.sum().with_commas()} after, {slower.with_commas()} slower.\n"
+}
+
+fn faster_and_slower(counts: Counts) -> (Int, Int) {
+  var fewer = 0, more = 0
+  for reader, count in counts.before {
+    if counts.after[reader] < count { fewer += 1 }
+    if counts.after[reader] > count { more += 1 }
+  }
+
+  (fewer, more)
 }
 
 fn mean(counts: [Size]) -> Text {
@@ -48,7 +60,8 @@ test "an example that got slower is owned up to" {
     patterns: Counts { before: [], after: [] },
   }
 
-  expect text(arranged, 1000, Limits { window: 100, allowance: 2048, copy_limit: 50 }) == """
+  limits = Limits { window: 100, allowance: 2048, copy_limit: 50 }
+  expect text(arranged, 1000, limits, has_patterns: false) == """
                        before  after
     requests            1,005     10
     per example        335.00   3.33
@@ -59,4 +72,13 @@ test "an example that got slower is owned up to" {
     Copies: 2, using 100 of the 2,048 bytes allowed.
 
     """
+}
+
+test "the patterns' line has singulars and commas" {
+  expect patterns_line(Counts { before: [1], after: [1] })
+    == "Patterns: 1 reader, 1 request before and 1 after, 0 slower.\n"
+
+  many = Counts { before: List.filled(1000, 1) + [5000], after: List.filled(1001, 2) }
+  expect patterns_line(many)
+    == "Patterns: 1,001 readers, 6,000 requests before and 2,002 after, 1,000 slower.\n"
 }

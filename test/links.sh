@@ -4,8 +4,9 @@ set -eu
 
 printf '%s\n' '{"id": "a"}' '{"id": "root", "links": {"a": "a"}}' > records
 echo /a > examples
+echo '/{name}' > patterns
 "$PROGRAM" pack records -o file
-cat records file examples > before
+cat records file examples patterns > before
 
 refused() {
   code=0
@@ -24,6 +25,9 @@ for link in ln "ln -s"; do
   rm -f other
   $link examples other
   refused arrange file examples -o other
+  rm -f other
+  $link patterns other
+  refused arrange file examples --patterns patterns -o other
 done
 
-cat records file examples | cmp - before
+cat records file examples patterns | cmp - before

@@ -29,6 +29,8 @@ refused() {
 
 printf '%s\n' '/{a}/{b:7-8}' '# one more' '/1/1/{c}' > more
 refused 3 expand file more
+refused 3 arrange file readers --patterns more -o new
+test ! -e new
 
 # A path of 200,000 different blanks, each with one name to try.
 awk 'BEGIN { for (n = 0; n < 200000; n++) printf "/{%d}", n; print "" }' | tr 0-9 a-j > blanks
