@@ -34,8 +34,36 @@ Look up a value, and see how readers fare who weren't among the examples:
     slowlink count weather.slk others.txt       # 27,806 requests for 5,000 examples
     slowlink count arranged.slk others.txt      # 18,635 requests for 5,000 examples
 
+A short log names few records. Arranged for just the first 20 examples, the file still costs the
+others 27,648 requests. So say what shape their lookups have, as the demo's patterns.txt does. It has
+the last three lines five times, to give recent days more weight:
+
+    # Every day
+    /{station}/{year}/{day}/readings /{station}/{year}/{day}/calibration/units
+    /date/{year}/{day}/{station}/calibration
+    /{station}/{year}/{day}/status
+    # The last 66 days, five more times
+    /{station}/2026/{day:300-365}/readings /{station}/2026/{day}/calibration/units
+    /date/2026/{day:300-365}/{station}/calibration
+    /{station}/2026/{day:300-365}/status
+
+Arrange for those too, and see which readers they stand for:
+
+    head -n 20 examples.txt > few.txt
+    slowlink arrange weather.slk few.txt --patterns patterns.txt -o shaped.slk --allowance 256K
+    slowlink count shaped.slk others.txt        # 16,423 requests for 5,000 examples
+    slowlink expand weather.slk patterns.txt > readers.txt
+    slowlink count shaped.slk readers.txt       # 164,859 requests for 51,300 examples
+
+The report's table and its "Examples" line still cover the examples alone, and it gains this line:
+
+    Patterns: 51,300 readers, 221,064 requests before and 164,859 after, 299 slower.
+
+The two totals are judged apart. A new arrangement is saved only if neither rises and one falls.
+
 | Option | Default | Meaning |
 |-|-|-|
+| `--patterns PATTERNS` | none | Other readers to plan for. The examples or the patterns may be empty. |
 | `--window SIZE` | 16K | How many bytes a reader asks for at once. `count` takes it too. |
 | `--allowance SIZE` | 0 | How many bytes copies may add to the file |
 | `--copy-limit SIZE` | 1K | The size of the largest record that may be copied |
@@ -53,6 +81,18 @@ Repeat a line to give it more weight. A path names the links to follow from the 
 a space, `%2F` for a slash and `%25` for a percent sign. A word that starts with `#` begins a comment.
 
     /aws1/2026/365/readings /aws1/2026/365/calibration/units
+
+**Patterns** are written like examples, but a whole name may be a blank: a word of ASCII letters in
+braces. It stands for the name of any link there, and for the same name throughout its line. Its first
+use may have a range, as in `{day:336-365}`, of two numbers with up to 18 digits. It then takes only
+names that are all digits, with a value in that range, ends included, so `007` counts as 7. Any other
+brace in a path is refused, so write `%7B` and `%7D` for real ones.
+
+A line stands for one reader for each way to fill its blanks so that all of its paths find something.
+If there's none, standard error gets a note. Readers come line by line, and blanks are filled from
+left to right, each trying names in ascending order of their bytes. Patterns that need more than
+5,000,000 names to be tried in all are refused. `expand` prints the readers as examples, with each
+byte of a name but ASCII letters, digits and `-._~` written as `%` and two hex digits.
 
 **A listing,** for `pack`, has a line of JSON for each record, in the file's order. One has the id
 `root`. A value is `text` or `base64`, and only `id` is required. Links may be shared or form cycles.
@@ -120,6 +160,7 @@ listings.
 
 ## How it plans
 
+src/patterns.stet reads the patterns, and src/expansion.stet turns them into more examples.
 src/planner.stet runs these steps for a few group sizes, and keeps the best result.
 
 1. src/traffic.stet follows the examples, and finds which records must be read before which.

@@ -3,7 +3,7 @@
     python3 weather.py [STATIONS [YEARS [EXAMPLES]]]
 
 The records go in weather.jsonl, in the order that a logger would have appended them. Two separate
-samples of readers go in examples.txt and others.txt.
+samples of readers go in examples.txt and others.txt, and the shape of their lookups in patterns.txt.
 """
 import json
 import random
@@ -61,8 +61,21 @@ def example():
     return f"{path}/status"
 
 
+def patterns(year, day):
+    """Three kinds of reader. A range can only be given at the day's first use in a line."""
+    path = f"/{{station}}/{year}"
+    return (
+        f"{path}/{day}/readings {path}/{{day}}/calibration/units\n"
+        f"/date/{year}/{day}/{{station}}/calibration\n"
+        f"{path}/{day}/status\n"
+    )
+
+
 with open("weather.jsonl", "w") as out:
     out.writelines(json.dumps(record) + "\n" for record in records())
 for sample in ["examples.txt", "others.txt"]:
     with open(sample, "w") as out:
         out.writelines(example() + "\n" for _ in range(example_count))
+with open("patterns.txt", "w") as out:
+    out.write("# Every day\n" + patterns("{year}", "{day}"))
+    out.write("# The last 66 days, five more times\n" + patterns(years[-1], "{day:300-365}") * 5)
