@@ -24,6 +24,19 @@ pub fn Arranged.is_better(self) -> Bool {
   for_examples >= 0 and for_patterns >= 0 and (for_examples > 0 or for_patterns > 0)
 }
 
+// The same test for claims, on two files and not on counts.
+spec fn is_gain(
+  before: [u8],
+  after: [u8],
+  examples: [Example],
+  patterns: [Example],
+  window: Int,
+) -> Bool {
+  for_examples = reading.total(after, examples, window) - reading.total(before, examples, window)
+  for_patterns = reading.total(after, patterns, window) - reading.total(before, patterns, window)
+  max(for_examples, for_patterns) <= 0 and min(for_examples, for_patterns) < 0
+}
+
 // Returns the file as it was, unless it finds an arrangement that needs fewer requests. `patterns`
 // has the readers that the patterns stand for.
 pub fn arrange(source: File, examples: [Example], patterns: [Example], limits: Limits) -> Arranged {
@@ -56,6 +69,15 @@ pub fn arrange(source: File, examples: [Example], patterns: [Example], limits: L
   claim result.examples.after.sum() < result.examples.before.sum()
     or result.patterns.after.sum() < result.patterns.before.sum()
     or result.bytes == source.bytes
+
+  // The report goes by this to say whether the file is unchanged.
+  claim result.is_better() == (result.bytes != source.bytes)
+
+  // The old bytes are never kept if the plan for the examples alone would have been a gain.
+  spec alone = planner.plan(source, examples, limits).write(source).bytes
+  claim if is_gain(source.bytes, alone, examples, patterns, limits.window) {
+    result.bytes != source.bytes
+  }
 
   claim result.bytes.size <= source.bytes.size + limits.allowance
 
@@ -125,6 +147,16 @@ fn carry_out(
 }
 
 fn compare(before: File, after: File, readers: [Example], window: Window) -> Counts {
+  claim reading.are_counts(result.before, before.bytes, readers, window)
+  claim reading.are_counts(result.after, after.bytes, readers, window)
+  claim result.before.sum() == reading.total(before.bytes, readers, window) by {
+    reading.counts_add_up(result.before, before.bytes, readers, window)
+  }
+
+  claim result.after.sum() == reading.total(after.bytes, readers, window) by {
+    reading.counts_add_up(result.after, after.bytes, readers, window)
+  }
+
   Counts {
     before: requests.for_each(before.bytes, readers, window),
     after: requests.for_each(after.bytes, readers, window),

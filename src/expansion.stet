@@ -2,21 +2,27 @@
 
 import ./examples { Example }
 import ./file
+import ./filling { Filling }
 import ./lookup { Route }
 import ./patterns { Pattern, Range, Step }
 import ./record
+
+part proofs/expansion
 
 // The most names that all the patterns' blanks may try.
 pub const max_tries = 5_000_000
 
 pub data TooManyTries { line: Size }
 
-// A name for each of a line's steps. The gap between two paths has an empty one.
-type Filling = List<List<u8>>
-
 // Returns each pattern's readers. The bytes have to be a well-formed file.
 pub fn readers(bytes: [u8], all: [Pattern], limit: Size = max_tries) -> List<List<Example>>
     fails TooManyTries {
+  proved require file.is_well_formed(bytes)
+  claim if succeeds {
+    result.size == all.size
+      and every number, pattern in all { filling.are_readers(bytes, pattern.steps, result[number]) }
+  }
+
   // This comes first, so that patterns which stand for far too much can't fill the memory.
   var tries = 0
   for pattern in all {
@@ -33,16 +39,49 @@ pub fn readers(bytes: [u8], all: [Pattern], limit: Size = max_tries) -> List<Lis
 }
 
 fn readers_of(bytes: [u8], steps: [Step]) -> List<Example> {
+  proved require file.is_well_formed(bytes)
+  claim filling.are_readers(bytes, steps, result)
+
   var found = List<Example>(), search = Search(bytes, steps)
+  spec var ways = List<Filling>()
   while not search.is_over() {
-    if search.is_filled() { found.push(reader(search.names)) }
+    invariant search.bytes == bytes and search.steps == steps
+    invariant filling.are_made_from(found, ways)
+    invariant every way in ways { fits(bytes, steps, way) }
+    invariant every way: Filling {
+      if fits(bytes, steps, way) { ways.has(way) or search.has_ahead(way) }
+    }
+
+    invariant every later in 0..ways.size {
+      every earlier in 0..later { filling.comes_before(ways[earlier], ways[later]) }
+    }
+
+    invariant every way: Filling {
+      if search.has_ahead(way) {
+        every passed in ways { filling.comes_before(passed, way) }
+      }
+    }
+
+    if search.is_filled() {
+      found.push(reader(search.names))
+      spec ways = ways + [search.names]
+    }
+
     search.advance()
   }
 
+  prove every way: Filling { filling.is_way(bytes, steps, way) == fits(bytes, steps, way) } by {
+    every_path(bytes, way)
+  }
+
+  spec met = filling.Ways { all: ways }
+  prove filling.are_the_ways(bytes, steps, met.all) and filling.are_made_from(found, met.all)
   found
 }
 
 fn reader(names: Filling) -> Example {
+  claim result.routes == filling.paths_in(names)
+
   Example { routes: names.split_where(name => name.is_empty()).map(route => copy route) }
 }
 
@@ -57,9 +96,23 @@ type Search {
   levels: List<Level>,  // for those and the next, or none once it's over
   tries: Size = 0,
 }
+  claim file.is_well_formed(@bytes) and is_trail(@bytes, @steps, @names, @levels)
 
 fn Search.new(bytes: [u8], steps: [Step]) -> Search {
-  Search { bytes, steps, names: [], levels: [Level { offset: root_of(bytes) }] }
+  proved require file.is_well_formed(bytes)
+  claim result.bytes == bytes and result.steps == steps
+  claim every way: Filling { result.has_ahead(way) == fits(bytes, steps, way) }
+
+  search = Search { bytes, steps, names: [], levels: [Level { offset: root_of(bytes) }] }
+  prove every way: Filling {
+    if fits(bytes, steps, way) {
+      is_left_at(bytes, steps, search.names[..0], search.levels[0], way)
+    }
+  } by {
+    if way.size > 0 { starts_are_found(bytes, way, 1) }
+  }
+
+  search
 }
 
 fn Search.is_over(self) -> Bool { @levels.is_empty() }
@@ -67,24 +120,59 @@ fn Search.is_filled(self) -> Bool { @names.size == @steps.size }
 
 // Makes the next step's next choice, or goes back a step if there's none left.
 fn Search.advance(edit self) {
+  require not @is_over()
+  claim @bytes == old @bytes and @steps == old @steps
+  claim every way: Filling {
+    (old self).has_ahead(way) == (@has_ahead(way) or ((old self).is_filled() and way == old @names))
+  }
+
+  claim every way: Filling {
+    if (old self).is_filled() and @has_ahead(way) { filling.comes_before(old @names, way) }
+  }
+
   at = @names.size
   level = @levels[at]
   name = choice(@bytes, @steps, @names, level) else {
+    prove every way: Filling {
+      is_ahead(@bytes, @steps, @names, @levels, way)
+          == (is_ahead(@bytes, @steps, @names[..max(at - 1, 0)], @levels[..at], way)
+            or (at == @steps.size and way == @names))
+        and if is_ahead(@bytes, @steps, @names[..max(at - 1, 0)], @levels[..at], way) {
+          filling.comes_before(@names, way)
+        }
+    } by {
+      goes_back(@bytes, @steps, @names, @levels, way)
+    }
+
     _ = @levels.pop()
     _ = @names.pop()
     return
   }
 
+  spec chosen = name
   @levels[at].chosen += 1
   if @steps[at] is :blank(_) { @tries += 1 }
   if destination(@bytes, @steps[at], level.offset, name) is some(offset) {
     @names.push(name)
     @levels.push(Level { offset })
   }
+
+  prove every way: Filling {
+    is_ahead(@bytes, @steps, @names, @levels, way)
+      == is_ahead(@bytes, @steps, old @names, old @levels, way)
+  } by {
+    goes_on(@bytes, @steps, old @names, old @levels, chosen, @names, @levels, way)
+  }
 }
 
 // A word's first use has a choice for each link. Any other step has just one.
 fn choice(bytes: [u8], steps: [Step], names: Filling, level: Level) -> List<u8>? {
+  proved require file.is_sound(bytes, level.offset)
+  claim (result is not none)
+    == (names.size < steps.size
+      and level.chosen < choice_count(bytes, steps[names.size], level.offset))
+  claim if result is some(name) { is_choice(bytes, steps[names.size], names, level, name) }
+
   step = try steps.get(names.size)
   if step is not :blank(_) and level.chosen > 0 { return none }
   match step {
@@ -103,6 +191,8 @@ fn destination(bytes: [u8], step: Step, offset: Size, name: [u8]) -> Size? {
 }
 
 fn is_within(range: Range, name: [u8]) -> Bool {
+  claim result == filling.is_in_range(range, name)
+
   name.parse_digits(10) is some(value) and range.low <= value <= range.high
 }
 

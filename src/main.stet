@@ -101,7 +101,10 @@ fn read_patterns(source: cli.File, packed: File) -> List<Example> fails Stop {
   }
 
   var found = List<Example>()
+  spec all = by_line
   for number, readers in take by_line {
+    invariant found == all[..number].flat_map(each => each)
+
     if readers.is_empty() {
       io.print_error(
         "slowlink: note: line {lines[number].line} of the patterns stands for no readers"
@@ -112,6 +115,17 @@ fn read_patterns(source: cli.File, packed: File) -> List<Example> fails Stop {
   }
 
   found
+}
+
+// Whether these are the readers that were found in these bytes for that file's patterns.
+spec fn are_read_from(source: cli.File, bytes: [u8], readers: [Example]) -> Bool {
+  any io.read(path, _) returned contents {
+    path == source.path() and any patterns.parse(text) returned lines {
+      text == contents and any expansion.readers(searched, given, _) returned by_line {
+        searched == bytes and given == lines and readers == by_line.flat_map(each => each)
+      }
+    }
+  }
 }
 
 // The number of bytes that an option's text stands for.
@@ -186,6 +200,14 @@ fn run_arrange(source: cli.File, examples_source: cli.File, options: Arrange) fa
     any io.read(path, _) returned contents {
       path == examples_source.path()
         and any examples.parse(text) returned found { text == contents and given == found }
+    }
+  }
+
+  claim before arrange.arrange(packed, _, given, _) {
+    if options.patterns is some(named) {
+      are_read_from(named, packed.bytes, given)
+    } else {
+      given.is_empty()
     }
   }
 
@@ -271,6 +293,15 @@ fn run_count(source: cli.File, examples_source: cli.File, options: Count) fails 
 }
 
 fn run_expand(source: cli.File, patterns_source: cli.File) fails Stop {
+  // What's printed is the readers of the user's patterns in the user's file, all at once.
+  claim before io.write_stdout(printed) {
+    any io.read(path, _) returned contents {
+      path == source.path() and any examples.write(readers) returned text {
+        are_read_from(patterns_source, contents, readers) and printed == text.bytes
+      }
+    }
+  }
+
   bytes = read(source)
   print(examples.write(read_patterns(patterns_source, parse(source, bytes))))
 }
