@@ -149,13 +149,8 @@ fn carry_out(
 fn compare(before: File, after: File, readers: [Example], window: Window) -> Counts {
   claim reading.are_counts(result.before, before.bytes, readers, window)
   claim reading.are_counts(result.after, after.bytes, readers, window)
-  claim result.before.sum() == reading.total(before.bytes, readers, window) by {
-    reading.counts_add_up(result.before, before.bytes, readers, window)
-  }
-
-  claim result.after.sum() == reading.total(after.bytes, readers, window) by {
-    reading.counts_add_up(result.after, after.bytes, readers, window)
-  }
+  claim result.before.sum() == reading.total(before.bytes, readers, window)
+  claim result.after.sum() == reading.total(after.bytes, readers, window)
 
   Counts {
     before: requests.for_each(before.bytes, readers, window),

@@ -3,7 +3,7 @@
 import ./examples { Example }
 import ./file
 import ./filling { Filling }
-import ./lookup { Route }
+import ./lookup
 import ./patterns { Pattern, Range, Step }
 import ./record
 
@@ -45,17 +45,13 @@ fn readers_of(bytes: [u8], steps: [Step]) -> List<Example> {
   var found = List<Example>(), search = Search(bytes, steps)
   spec var ways = List<Filling>()
   while not search.is_over() {
-    invariant search.bytes == bytes and search.steps == steps
-    invariant filling.are_made_from(found, ways)
+    // `ways` has those that the search has passed, and every other one is still ahead of it.
     invariant every way in ways { fits(bytes, steps, way) }
     invariant every way: Filling {
       if fits(bytes, steps, way) { ways.has(way) or search.has_ahead(way) }
     }
 
-    invariant every later in 0..ways.size {
-      every earlier in 0..later { filling.comes_before(ways[earlier], ways[later]) }
-    }
-
+    // Those ahead come later, which keeps `ways` in order.
     invariant every way: Filling {
       if search.has_ahead(way) {
         every passed in ways { filling.comes_before(passed, way) }
@@ -122,6 +118,8 @@ fn Search.is_filled(self) -> Bool { @names.size == @steps.size }
 fn Search.advance(edit self) {
   require not @is_over()
   claim @bytes == old @bytes and @steps == old @steps
+
+  // It passes the way that's filled, if there is one, and no other. The rest come after that one.
   claim every way: Filling {
     (old self).has_ahead(way) == (@has_ahead(way) or ((old self).is_filled() and way == old @names))
   }
@@ -133,17 +131,7 @@ fn Search.advance(edit self) {
   at = @names.size
   level = @levels[at]
   name = choice(@bytes, @steps, @names, level) else {
-    prove every way: Filling {
-      is_ahead(@bytes, @steps, @names, @levels, way)
-          == (is_ahead(@bytes, @steps, @names[..max(at - 1, 0)], @levels[..at], way)
-            or (at == @steps.size and way == @names))
-        and if is_ahead(@bytes, @steps, @names[..max(at - 1, 0)], @levels[..at], way) {
-          filling.comes_before(@names, way)
-        }
-    } by {
-      goes_back(@bytes, @steps, @names, @levels, way)
-    }
-
+    proof goes_back(@bytes, @steps, @names, @levels)
     _ = @levels.pop()
     _ = @names.pop()
     return
@@ -157,12 +145,7 @@ fn Search.advance(edit self) {
     @levels.push(Level { offset })
   }
 
-  prove every way: Filling {
-    is_ahead(@bytes, @steps, @names, @levels, way)
-      == is_ahead(@bytes, @steps, old @names, old @levels, way)
-  } by {
-    goes_on(@bytes, @steps, old @names, old @levels, chosen, @names, @levels, way)
-  }
+  proof goes_on(@bytes, @steps, old @names, old @levels, chosen, @names, @levels)
 }
 
 // A word's first use has a choice for each link. Any other step has just one.

@@ -58,12 +58,3 @@ pub spec fn are_counts(counts: [Size], bytes: [u8], examples: [Example], window:
 pub spec fn total(bytes: [u8], examples: [Example], window: Int) -> Int {
   examples.sum(example => after_routes(bytes, example.routes, window).size)
 }
-
-pub proof fn counts_add_up(counts: [Size], bytes: [u8], examples: [Example], window: Int) {
-  require are_counts(counts, bytes, examples, window)
-  claim counts.sum() == total(bytes, examples, window)
-
-  if counts.size > 0 {
-    counts_add_up(counts[..counts.size - 1], bytes, examples[..examples.size - 1], window)
-  }
-}

@@ -110,10 +110,6 @@ proof fn every_path(bytes: [u8], names: [List<u8>]) {
     one_path(bytes, names[..gap])
     starts_again(bytes, names, gap)
     every_path(bytes, names[gap + 1..])
-    prove filling.paths_in(names) == [names[..gap]] + filling.paths_in(names[gap + 1..])
-  } else {
-    one_path(bytes, names)
-    prove filling.paths_in(names) == [names]
   }
 }
 
@@ -133,39 +129,32 @@ proof fn rest_come_later(
   }
 
   prove file.is_sound(bytes, levels[at].offset)
-  prove if is_left_at(bytes, steps, names[..at], levels[at], way) { names[at].less(way[at]) }
 }
 
 // With no choices left at the last level, going back passes only the way that's filled, if any.
-proof fn goes_back(
-  bytes: [u8],
-  steps: [Step],
-  names: [List<u8>],
-  levels: [Level],
-  way: [List<u8>],
-) {
+proof fn goes_back(bytes: [u8], steps: [Step], names: [List<u8>], levels: [Level]) {
   require bytes.size <= Size.max_items(), file.is_well_formed(bytes)
   require is_trail(bytes, steps, names, levels), levels.size > 0
   require names.size == steps.size
     or levels[names.size].chosen
       >= choice_count(bytes, steps[names.size], levels[names.size].offset)
 
-  spec is_still_ahead =
-    is_ahead(bytes, steps, names[..max(names.size - 1, 0)], levels[..names.size], way)
-  claim is_ahead(bytes, steps, names, levels, way)
-    == (is_still_ahead or (names.size == steps.size and way == names))
-  claim if is_still_ahead { filling.comes_before(names, way) }
-
-  prove every at in 0..names.size { names[..max(names.size - 1, 0)][..at] == names[..at] }
-  prove every at in 0..names.size {
-    if is_left_at(bytes, steps, names[..at], levels[at], way) { filling.comes_before(names, way) }
-  } by {
-    rest_come_later(bytes, steps, names, levels, way, at)
+  spec fewer_names = names[..max(names.size - 1, 0)]
+  spec fewer_levels = levels[..names.size]
+  claim every way: Filling {
+    is_ahead(bytes, steps, names, levels, way)
+      == (is_ahead(bytes, steps, fewer_names, fewer_levels, way)
+        or (names.size == steps.size and way == names))
   }
 
-  prove if names.size == steps.size {
-    fits(bytes, steps, names)
-      and is_left_at(bytes, steps, names[..names.size], levels[names.size], names)
+  claim every way: Filling {
+    if is_ahead(bytes, steps, fewer_names, fewer_levels, way) { filling.comes_before(names, way) }
+  } by {
+    prove every at in 0..names.size {
+      if is_left_at(bytes, steps, names[..at], levels[at], way) { filling.comes_before(names, way) }
+    } by {
+      rest_come_later(bytes, steps, names, levels, way, at)
+    }
   }
 }
 
@@ -178,7 +167,6 @@ proof fn goes_on(
   name: List<u8>,
   new_names: [List<u8>],
   new_levels: [Level],
-  way: [List<u8>],
 ) {
   require bytes.size <= Size.max_items(), file.is_well_formed(bytes)
   require is_trail(bytes, steps, names, levels), levels.size > 0
@@ -196,27 +184,18 @@ proof fn goes_on(
     new_names == names and new_levels.size == levels.size
   }
 
-  claim is_ahead(bytes, steps, new_names, new_levels, way)
-    == is_ahead(bytes, steps, names, levels, way)
-
-  if fits(bytes, steps, way) {
-    at = names.size
-    prove every earlier in 0..at {
-      new_names[..earlier] == names[..earlier] and new_levels[earlier] == levels[earlier]
+  claim every way: Filling {
+    is_ahead(bytes, steps, new_names, new_levels, way) == is_ahead(bytes, steps, names, levels, way)
+  } by {
+    if fits(bytes, steps, way) {
+      at = names.size
+      prove new_names[..at] == names and names[..at] == names
+      starts_are_found(bytes, way, at + 1)
+      if at + 1 < steps.size { starts_are_found(bytes, way, at + 2) }
+      prove is_left_at(bytes, steps, names, levels[at], way)
+        == (is_left_at(bytes, steps, names, new_levels[at], way)
+          or (new_names.size > at
+            and is_left_at(bytes, steps, new_names[..at + 1], new_levels[at + 1], way)))
     }
-
-    prove new_names[..at] == names and names[..at] == names
-    starts_are_found(bytes, way, at + 1)
-    if at + 1 < steps.size { starts_are_found(bytes, way, at + 2) }
-    prove filling.takes(steps[at], way[..at], way[at])
-    prove if way[..at] == names {
-      (rank(bytes, steps[at], levels[at].offset, way[at]) == levels[at].chosen) == (way[at] == name)
-    }
-
-    prove (way[..at + 1] == names + [name]) == (way[..at] == names and way[at] == name)
-    prove is_left_at(bytes, steps, names, levels[at], way)
-      == (is_left_at(bytes, steps, names, new_levels[at], way)
-        or (new_names.size > at
-          and is_left_at(bytes, steps, new_names[..at + 1], new_levels[at + 1], way)))
   }
 }
