@@ -35,6 +35,7 @@ Rules 1 and 3 to 5 hold with patterns or without.
 - With patterns, a new arrangement is saved only if neither total rises and at least one falls. The
   plan for all the readers is tried first, then the one for the examples alone, and if both fail that
   test, the old bytes are saved. "No better arrangement" appears just when the file is unchanged.
+- Only those two plans are tried, so the old bytes may be kept though some other order would pass.
 - In the plan, a pattern's reader weighs as much as an example, and a repeated line counts again.
 - `--patterns` always brings the report's "Patterns" line, even if they stand for no readers.
 - A blank's word is case-sensitive. A range on a later use of it is refused, even the same range.

@@ -71,8 +71,10 @@ The two totals are judged apart. A new arrangement is saved only if neither rise
 K, M and G are powers of 1,024. The exit code is 1 if `get` finds nothing, 2 for a bad option or
 input, and 3 if the output can't be written.
 
-Both files are held in memory. On four cores, a 1 GB file with a million examples took 18 s and
-2.7 GB. One of 11 million tiny records took about the same.
+Both files are held in memory. On four cores, a 1 GB file with a million examples took 18 s and 2.7
+GB. One of 11 million tiny records took about the same. The patterns' readers are held too. Five
+million, on a file of as many records, took 78 s and 11 GB to arrange for, and 10 s and 2 GB to
+expand.
 
 ## Its inputs
 
@@ -130,10 +132,12 @@ either way:
 - Every old record is in the new file, even an unreachable one, and nothing else is but copies of
   read-only records within the copy limit.
 - The copies' sizes add up to no more than the allowance, and the file has grown by no more.
-- The examples' total of requests has fallen, or else the file is byte for byte the old one.
+- Neither the examples' total of requests nor that of the patterns' readers has risen. One of them has
+  fallen, or else the file is byte for byte the old one.
 
-If the plan doesn't lower that total, the old bytes are saved. Failing any other check would be a
-bug, and stops the program with nothing written. That this doesn't happen is only tested.
+If the plan for all the readers fails that last check, the plan for the examples alone is tried. It's
+proved that the old bytes are never saved where that one would pass. Failing any other check would be
+a bug, and stops the program with nothing written. That this doesn't happen is only tested.
 
 **Proved of the code itself:**
 
@@ -141,22 +145,27 @@ bug, and stops the program with nothing written. That this doesn't happen is onl
   that, short of running out of memory.
 - In such a file, the search for a link by its name finds what trying every link would, and a value
   that `get` prints is the one that the rules above speak of.
-- Each example's requests are counted as the reader above would make them.
-- `arrange` and `count` work on the file, the examples and the sizes that their options hold.
-  `arrange` saves before it prints its report.
+- The requests of each example, and of each pattern's reader, are counted as the reader above would
+  make them.
+- Once patterns have been read, and unless they're refused for the names they'd try, each line gives
+  one reader for each way to fill its blanks so that all its paths find something, in order, and no
+  other. Those are the readers that `arrange` counts, and that `expand` turns into text. That `count`
+  reads the same readers back from the text is only tested.
+- `arrange`, `count` and `expand` work on the file, the examples, the patterns and the sizes that their
+  options hold. `arrange` saves before it prints its report.
 - The only writes are `arrange`'s and `pack`'s saves to `--out`, once the system has said that it
   isn't one of the inputs. Another program could still change that in between.
 
-**Where the proofs stop.** They take these as the meaning of their words: the code that picks out the
-root's offset and a record's fields (`root_offset`, `at`, `target` and `name_at`), and the plain
-definitions in src/file.stet, src/record.stet, src/lookup.stet, src/reading.stet and src/rules.stet.
-The code that's proved against them is also tested against bytes and counts worked by hand, and a
-separate reader in Python.
+**Where the proofs stop.** They take these as the meaning of their words: the code that picks out
+the root's offset and a record's fields (`root_offset`, `at`, `target` and `name_at`), and the plain
+definitions in src/file.stet, src/record.stet, src/lookup.stet, src/reading.stet, src/filling.stet
+and src/rules.stet. The code that's proved against them is also tested against bytes and counts
+worked by hand, and a separate reader in Python.
 
 **Only tested:** that the plans are good and the same each time, that a crash leaves the old output
 or the new, that nothing printed ends up in the output, what `pack` writes, exit codes, the text of
-reports and messages, the options' defaults, and the reading of the command line, paths, examples and
-listings.
+reports, messages and `expand`'s lines, the limit on the names that patterns try, the options'
+defaults, and the reading of the command line, paths, examples, patterns and listings.
 
 ## How it plans
 
