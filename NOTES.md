@@ -1,17 +1,16 @@
 # Notes
 
 ## Open questions
-- **Which names count toward the 5,000,000 that patterns may try?** Here, a word's first use tries
-  every link of the record that it has reached, even those outside its range. Written-out names and
-  a word's later uses count for nothing. A line is worked strictly from left to right, so a path that
-  finds nothing only spares the blanks that come after it. Counting just the names in range would
-  accept more, but would put no bound on the search.
+- **May the urgent lookup cost the other readers more than they paid before?** Here it may not, since
+  rule 2 outranks it. If one request would raise either total above the old file's, that counts as
+  "can't be done", though the path fits in the window. It's likeliest on a file that's already arranged.
 
 ## Rules that must always hold
 1. Every lookup returns exactly the same value from the new file, whether or not it was among the
    examples. One that found nothing still finds nothing.
 2. The examples, taken together, never need more round trips than they did before. Nor do the
-   patterns' readers, taken together. Neither total rises, however much the other would gain.
+   patterns' readers, taken together. Neither total rises, however much the other would gain, or the
+   urgent lookup.
 3. The copies never add up to more than the allowance, and the file never grows by more.
 4. A writable record is never duplicated, so a change to it is seen by every path that leads to it.
    No two records become one, and none becomes writable or stops being so.
@@ -20,8 +19,10 @@
    The patterns are an input too.
 7. `expand` prints exactly the readers that the patterns stand for, and `count` on them gives the two
    totals on the report's "Patterns" line.
+8. The urgent lookup takes one request in the saved file, or else standard error says that it doesn't.
+9. The "Urgent" line's two numbers are what `count` gives for that path, on the old file and the new.
 
-Rules 1 and 3 to 5 hold with patterns or without.
+Rules 1 to 6 hold with patterns or without, and with an urgent path or without.
 
 ## Other rules
 - Only the program's own format is read, and requests are counted for README.md's reader alone.
@@ -32,13 +33,25 @@ Rules 1 and 3 to 5 hold with patterns or without.
 - There's no limit on how much slower a single reader may get. The report counts those that do.
 - A new output gets the usual permissions, whatever the input's are. One that's replaced keeps its own.
 - A lookup that's unlike any of the examples or patterns may get slower.
-- With patterns, a new arrangement is saved only if neither total rises and at least one falls. The
-  plan for all the readers is tried first, then the one for the examples alone, and if both fail that
-  test, the old bytes are saved. "No better arrangement" appears just when the file is unchanged.
-- Only those two plans are tried, so the old bytes may be kept though some other order would pass.
+- A new arrangement is saved only if neither total rises, and one falls or the urgent lookup comes
+  down to one request. "No better arrangement" appears just when the file is unchanged.
+- The usual file, which is saved without `--urgent`, is from the plan for all the readers, or else the
+  one for the examples alone. If both fail that test, it's the old bytes.
+- With `--urgent`, the usual file is saved if it answers the path in one request. Otherwise three plans
+  that begin with the path's records are tried: for all the readers, for the examples alone, and with
+  the rest in their old order. The first that passes the test is saved.
+- If none passes and the path took one request already, the old bytes are saved, even if the usual file
+  would have helped the others. Otherwise the usual file is, in which the path may be slower than it was.
+- Only those plans are tried, so the old bytes may be kept, or the urgent lookup left at more than one
+  request, though some other order would pass.
+- The urgent reader counts only in the report's "Urgent" line. A record that its path passes twice
+  needs room in the window once.
 - In the plan, a pattern's reader weighs as much as an example, and a repeated line counts again.
 - `--patterns` always brings the report's "Patterns" line, even if they stand for no readers.
 - A blank's word is case-sensitive. A range on a later use of it is refused, even the same range.
+- Toward the 5,000,000 names, a word's first use tries every link of the record that it has reached,
+  even those outside its range. Written-out names and a word's later uses count for nothing. A line is
+  worked from left to right, so a path that finds nothing only spares the blanks that come after it.
 - Braces in a comment are ignored. All the patterns are checked for mistakes before any is expanded.
 - The plan isn't always the best possible. It may find no gain for a chain that's read from both ends.
 - Records that none of the plan's readers read go at the end of the file, in their old order.
