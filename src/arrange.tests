@@ -117,14 +117,7 @@ test "with no examples, the file is unchanged" {
 // A job, and a second set of readers to stand for the patterns'.
 fn random_job_with_patterns(seed: u32) -> (samples.Job, List<Example>) {
   var rng = random.new(seed)
-  job = if rng.chance(0.5) {
-    samples.random_job_with_copies(seed)
-  } else {
-    nodes = samples.random_nodes(edit rng)
-    limits = Limits { window: 1 + rng.below(500), allowance: rng.below(400), copy_limit: 100 }
-    samples.Job { examples: samples.random_examples(edit rng, nodes), nodes, limits }
-  }
-
+  job = samples.random_job(edit rng, seed)
   readers = samples.random_examples(edit rng, job.nodes)
   (job, readers)
 }

@@ -18,13 +18,14 @@ fn Bundle.density(self) -> F64 { F64(@saving) / F64(@size) }
 data Worth { saving: Int, density: F64 }
 
 // Returns the groups, with the root's first. Each has its top node first. A group holds no more
-// than its capacity, unless it's a single node.
+// than its capacity, unless it's a single node or just the pinned ones, which all go with the root.
 pub fn split(traffic: Traffic, tree: Graph, root_capacity: Int, capacity: Int) -> List<List<Node>> {
   worths = appraise(traffic, tree, capacity)
   var groups = List<List<Node>>(), is_grouped = List.filled(tree.node_count, false)
   for top in 0..tree.node_count {
     if is_grouped[top] { continue }
-    var group = List<Node>(), frontier = Heap<Member>(), added: List<Node> = [top]
+    var group = List<Node>(), frontier = Heap<Member>()
+    var added: List<Node> = if top == root { traffic.pinned } else { [top] }
     var room = if top == root { root_capacity } else { capacity }
     loop {
       for node in added {

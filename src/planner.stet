@@ -8,6 +8,7 @@ import ./examples { Example }
 import ./file { File }
 import ./groups
 import ./layout { Layout, Page }
+import ./lookup { Route }
 import ./paging { Paging }
 import ./requests { Reader, Window }
 import ./traffic { Traffic }
@@ -24,8 +25,9 @@ const fillings = [8, 7, 6, 4, 2]
 
 data Proposal { pages: List<Page>, requests: Int, size: Size }
 
-pub fn plan(source: File, examples: [Example], limits: Limits) -> Layout {
-  read = Traffic(source, examples)
+// The records on an urgent path come straight after the header.
+pub fn plan(source: File, examples: [Example], limits: Limits, urgent: Route? = none) -> Layout {
+  read = Traffic(source, examples, urgent)
   tree = read.dominator_tree()
   is_candidate = candidates(source, read, limits)
   proposals = parallel.map(fillings, eighths => {

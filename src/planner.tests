@@ -58,3 +58,18 @@ test "the same is true of files in which copies pay" (seed: u32) {
   job = samples.random_job_with_copies(seed)
   check_plan(job.nodes, job.examples, job.limits)
 }
+
+test "an urgent path takes one request just if it fits, whoever else wants the room" (seed: u32) {
+  var rng = random.new(seed)
+  job = samples.random_job(edit rng, seed)
+  bytes = samples.pack(job.nodes)
+  source = file.parse(bytes)
+  links = samples.random_links(edit rng, job.nodes)
+  needed = 24 + Set.of(samples.passed(job.nodes, links)).keys().sum(id => source.size_of(id))
+  window = needed + each(-1, 0, 1, 60, 300)
+
+  route = samples.route(links)
+  written = plan(source, job.examples, Limits { ..job.limits, window }, route).write(source)
+  counts = requests.for_each(written.bytes, [Example { routes: [route] }], window)
+  expect (counts == [1]) == (needed <= window)
+}

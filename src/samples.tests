@@ -99,6 +99,15 @@ pub fn random_job_with_copies(seed: u32) -> Job {
   Job { nodes, examples: wanted, limits }
 }
 
+// Half of these are made for copies to pay, and half have any shape.
+pub fn random_job(edit rng: random.Rng, seed: u32) -> Job {
+  if rng.chance(0.5) { return random_job_with_copies(seed) }
+
+  nodes = random_nodes(edit rng)
+  limits = Limits { window: 1 + rng.below(500), allowance: rng.below(400), copy_limit: 100 }
+  Job { examples: random_examples(edit rng, nodes), nodes, limits }
+}
+
 // A lookup that sometimes ends with a link that isn't there.
 pub fn random_links(edit rng: random.Rng, nodes: [Node]) -> List<Int> {
   var links = List<Int>(), here = 0

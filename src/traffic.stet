@@ -15,15 +15,19 @@ pub type Walk = List<Node>
 
 pub data Traffic {
   examples: List<List<Walk>>,
+  pinned: List<Node>,  // what the first request has to bring: the root, and any urgent path
   // The rest are by node.
   ids: List<Id>,
   sizes: List<Size>,
   readers: List<Size>,  // how many examples read it
 }
 
-pub fn Traffic.new(source: File, examples: [Example]) -> Traffic {
+// An urgent lookup becomes the first example.
+pub fn Traffic.new(source: File, examples: [Example], urgent: Route? = none) -> Traffic {
   var walks = parallel.map(examples, example => example.routes.map(route => passed(source, route)))
-  var ids: List<Id> = [source.root], readers: List<Size> = [examples.size]
+  if urgent is some(route) { walks.insert(0, [passed(source, route)]) }
+
+  var ids: List<Id> = [source.root], readers: List<Size> = [walks.size]
   var nodes = List<Node?>.filled(source.count(), none), last_reader: List<Size?> = [none]
   nodes[source.root] = root
   for reader, edit example in walks {
@@ -44,7 +48,16 @@ pub fn Traffic.new(source: File, examples: [Example]) -> Traffic {
     }
   }
 
-  Traffic { examples: walks, sizes: ids.map(id => source.size_of(id)), ids, readers }
+  var pinned = Set.of([root])
+  if urgent is not none { pinned.extend(walks[0][0]) }
+
+  sizes = ids.map(id => source.size_of(id))
+  Traffic { examples: walks, pinned: pinned.keys(), ids, sizes, readers }
+}
+
+// The smallest window that could answer this lookup in one request.
+pub fn window_for(source: File, route: Route) -> Int {
+  file.header_size + Traffic(source, [], route).sizes.sum()
 }
 
 fn passed(source: File, route: Route) -> List<Id> {

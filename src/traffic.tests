@@ -24,3 +24,19 @@ test "what lies beyond a shared node is shared too, but a link back to the root 
   ]
   expect samples.traffic_of(nodes, "/0/0/0\n/1\n/0/1").shared() == [false, false, true, true]
 }
+
+test "an urgent path's records are pinned and measured once each, though it goes round a cycle" {
+  // The records have 41, 41, 15 and 15 bytes.
+  bytes = samples.pack([
+    samples.Node { links: [3, 1] },
+    samples.Node { links: [2, 0] },
+    samples.Node {},
+    samples.Node {},
+  ])
+
+  (source, route) = (file.parse(bytes), samples.route([1, 1, 1, 0]))
+  found = Traffic(source, [Example { routes: [samples.route([0])] }], route)
+  expect found.ids == [0, 1, 2, 3] and found.pinned == [0, 1, 2]
+  expect window_for(source, route) == 24 + 41 + 41 + 15
+  expect Traffic(source, []).pinned == [root]
+}
