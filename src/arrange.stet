@@ -9,6 +9,7 @@ import ./planner { Limits }
 import ./reading
 import ./requests { Window }
 import ./rules
+import ./traffic
 
 // The requests that each reader takes.
 pub data Counts { before: List<Size>, after: List<Size> }
@@ -16,15 +17,35 @@ pub data Counts { before: List<Size>, after: List<Size> }
 fn Counts.saving(self) -> Int { @before.sum() - @after.sum() }
 fn Counts.unchanged(self) -> Counts { Counts { before: @before, after: @before } }
 
-pub data Arranged { bytes: List<u8>, copies: Size, examples: Counts, patterns: Counts }
-
-// The two totals are judged apart, so a saving in one can't pay for a rise in the other.
-pub fn Arranged.is_better(self) -> Bool {
-  (for_examples, for_patterns) = (@examples.saving(), @patterns.saving())
-  for_examples >= 0 and for_patterns >= 0 and (for_examples > 0 or for_patterns > 0)
+pub data Arranged {
+  bytes: List<u8>,
+  copies: Size,
+  examples: Counts,
+  patterns: Counts,
+  urgent: Counts,  // for one reader, or none if there's no urgent path
 }
 
-// The same test for claims, on two files and not on counts.
+pub fn Arranged.misses_urgent(self) -> Bool { @urgent.after.sum() > 1 }
+
+// The two totals are judged apart, so no saving elsewhere can pay for a rise in either.
+pub fn Arranged.is_better(self) -> Bool {
+  (for_examples, for_patterns) = (@examples.saving(), @patterns.saving())
+  is_hurried = @urgent.saving() > 0 and not @misses_urgent()
+  for_examples >= 0 and for_patterns >= 0 and (for_examples > 0 or for_patterns > 0 or is_hurried)
+}
+
+// The old file, with the same readers.
+fn Arranged.undone(self, source: File) -> Arranged {
+  Arranged {
+    bytes: source.bytes,
+    copies: 0,
+    examples: @examples.unchanged(),
+    patterns: @patterns.unchanged(),
+    urgent: @urgent.unchanged(),
+  }
+}
+
+// Whether neither total rises and one falls, for claims, on two files and not on counts.
 spec fn is_gain(
   before: [u8],
   after: [u8],
@@ -38,8 +59,14 @@ spec fn is_gain(
 }
 
 // Returns the file as it was, unless it finds an arrangement that needs fewer requests. `patterns`
-// has the readers that the patterns stand for.
-pub fn arrange(source: File, examples: [Example], patterns: [Example], limits: Limits) -> Arranged {
+// has the readers that the patterns stand for, and `urgent` is a lookup to answer in one request.
+pub fn arrange(
+  source: File,
+  examples: [Example],
+  patterns: [Example],
+  limits: Limits,
+  urgent: Route? = none,
+) -> Arranged {
   claim file.is_well_formed(result.bytes)
 
   // Every lookup returns the same value, or nothing from both files.
@@ -95,14 +122,53 @@ pub fn arrange(source: File, examples: [Example], patterns: [Example], limits: L
     }
   }
 
+  usual = usual_arrangement(source, examples, patterns, limits)
+  route = urgent else return usual
+  with_urgent(usual, source, examples, patterns, limits, route)
+}
+
+// The first plan that's a gain, or else the old file.
+fn usual_arrangement(
+  source: File,
+  examples: [Example],
+  patterns: [Example],
+  limits: Limits,
+) -> Arranged {
   // A plan for all the readers may trade one total for the other, where the examples' own doesn't.
   if not patterns.is_empty() {
     together = planner.plan(source, examples + patterns, limits)
-    arranged = carry_out(together, source, examples, patterns, limits)
+    arranged = carry_out(together, source, examples, patterns, [], limits)
     if arranged.is_better() { return arranged }
   }
 
-  carry_out(planner.plan(source, examples, limits), source, examples, patterns, limits)
+  carry_out(planner.plan(source, examples, limits), source, examples, patterns, [], limits)
+}
+
+// A file that answers the route in one request, or the usual one if none is found.
+fn with_urgent(
+  take usual: Arranged,
+  source: File,
+  examples: [Example],
+  patterns: [Example],
+  limits: Limits,
+  route: Route,
+) -> Arranged {
+  urgent: List<Example> = [Example { routes: [route] }]
+  usual.urgent = compare(source.bytes, usual.bytes, urgent, limits.window)
+  if not usual.misses_urgent() or traffic.window_for(source, route) > limits.window { return usual }
+
+  // Plan for all the readers, then the examples alone, and then nobody else, which keeps the old
+  // order.
+  readers = examples + patterns
+  for count in Set.of([readers.size, examples.size, 0]) {
+    plan = planner.plan(source, readers[..count], limits, route)
+    arranged = carry_out(plan, source, examples, patterns, urgent, limits)
+    if arranged.is_better() and not arranged.misses_urgent() { return arranged }
+  }
+
+  // The others' gain isn't worth losing an urgent lookup that took one request already.
+  kept = usual.undone(source)
+  if kept.misses_urgent() { usual } else { kept }
 }
 
 // Writes and checks the planned file. Returns the old one if that's no better.
@@ -111,6 +177,7 @@ fn carry_out(
   source: File,
   examples: [Example],
   patterns: [Example],
+  urgent: [Example],
   limits: Limits,
 ) -> Arranged {
   written = plan.write(source)
@@ -130,30 +197,27 @@ fn carry_out(
   )
   arranged = Arranged {
     copies: rewritten.count() - source.count(),
-    examples: compare(source, rewritten, examples, limits.window),
-    patterns: compare(source, rewritten, patterns, limits.window),
+    examples: compare(source.bytes, rewritten.bytes, examples, limits.window),
+    patterns: compare(source.bytes, rewritten.bytes, patterns, limits.window),
+    urgent: compare(source.bytes, rewritten.bytes, urgent, limits.window),
     bytes: take written.bytes,
   }
 
   if arranged.is_better() { return arranged }
 
   proof rules.unchanged_is_allowed(source, limits.allowance, limits.copy_limit)
-  Arranged {
-    bytes: source.bytes,
-    copies: 0,
-    examples: arranged.examples.unchanged(),
-    patterns: arranged.patterns.unchanged(),
-  }
+  arranged.undone(source)
 }
 
-fn compare(before: File, after: File, readers: [Example], window: Window) -> Counts {
-  claim reading.are_counts(result.before, before.bytes, readers, window)
-  claim reading.are_counts(result.after, after.bytes, readers, window)
-  claim result.before.sum() == reading.total(before.bytes, readers, window)
-  claim result.after.sum() == reading.total(after.bytes, readers, window)
+fn compare(before: [u8], after: [u8], readers: [Example], window: Window) -> Counts {
+  proved require file.is_well_formed(before) and file.is_well_formed(after)
+  claim reading.are_counts(result.before, before, readers, window)
+  claim reading.are_counts(result.after, after, readers, window)
+  claim result.before.sum() == reading.total(before, readers, window)
+  claim result.after.sum() == reading.total(after, readers, window)
 
   Counts {
-    before: requests.for_each(before.bytes, readers, window),
-    after: requests.for_each(after.bytes, readers, window),
+    before: requests.for_each(before, readers, window),
+    after: requests.for_each(after, readers, window),
   }
 }

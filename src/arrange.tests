@@ -8,10 +8,16 @@ fn original_of(arranged: File, id: Size) -> Int {
 }
 
 // This goes by the sample's description, and not by the audit. Returns the number of copies.
-fn check_rules(nodes: [Node], wanted: [Example], limits: Limits, patterns: [Example] = []) -> Size {
+fn check_rules(
+  nodes: [Node],
+  wanted: [Example],
+  limits: Limits,
+  patterns: [Example] = [],
+  urgent: Route? = none,
+) -> Size {
   bytes = samples.pack(nodes)
   source = file.parse(bytes)
-  outcome = arrange(source, wanted, patterns, limits)
+  outcome = arrange(source, wanted, patterns, limits, urgent)
   arranged = file.parse(outcome.bytes)
 
   var instances = List.filled(nodes.size, 0)
@@ -42,15 +48,21 @@ fn check_rules(nodes: [Node], wanted: [Example], limits: Limits, patterns: [Exam
   }
 
   // Unless the file is unchanged, the records that nobody reads come last, in their old order.
-  // That's nobody among the examples, if it fell back on their own plan.
+  // That's nobody among the examples, if it fell back on their own plan, and an urgent reader may
+  // join either plan or have its own.
+  var plans: List<(List<Example>, Route?)> = [(wanted + patterns, none), (wanted, none)]
+  if urgent is not none {
+    plans += [(wanted + patterns, urgent), (wanted, urgent), ([], urgent)]
+  }
+
   order = List.filled_by(arranged.count(), id => original_of(arranged, id))
-  expect outcome.bytes == bytes or [wanted + patterns, copy wanted].any(readers => {
-    read = Traffic(source, readers).ids
+  expect outcome.bytes == bytes or plans.any(((readers, route)) => {
+    read = Traffic(source, readers, route).ids
     unread = List.filled_by(nodes.size, id => id).filter(id => not read.has(id))
     order.last_items(unread.size) == unread
   })
 
-  expect arrange(source, wanted, patterns, limits).bytes == outcome.bytes
+  expect arrange(source, wanted, patterns, limits, urgent).bytes == outcome.bytes
   outcome.copies
 }
 
@@ -182,4 +194,102 @@ test "neither total rises by one request, however many the other would save" {
   expect arrange(source, one, many, limits).bytes == bytes
   expect arrange(source, many, one, limits).bytes == bytes
   expect arrange(source, [], many, limits).patterns.saving() == 1000
+}
+
+type Answer = as_usual | with_everyone | with_examples | moved_alone | kept_old | missed
+
+// Checks which file is saved for an urgent path, by the rules in NOTES.md.
+fn check_urgent(job: samples.Job, readers: [Example], route: Route) -> Answer {
+  samples.Job { nodes, examples: wanted, limits } = job
+  bytes = samples.pack(nodes)
+  source = file.parse(bytes)
+  urgent: List<Example> = [Example { routes: [route] }]
+  outcome = arrange(source, wanted, readers, limits, route)
+  before = requests.for_each(bytes, urgent, limits.window)
+  after = requests.for_each(outcome.bytes, urgent, limits.window)
+  expect outcome.urgent == Counts { before, after } and outcome.misses_urgent() == (after != [1])
+  expect outcome.is_better() == (outcome.bytes != bytes)
+
+  usual = arrange(source, wanted, readers, limits).bytes
+  if requests.for_each(usual, urgent, limits.window) == [1] {
+    expect outcome.bytes == usual
+    return :as_usual
+  }
+
+  plans: List<(Answer, List<Example>)> = [
+    (:with_everyone, wanted + readers),
+    (:with_examples, wanted),
+    (:moved_alone, []),
+  ]
+  for (answer, planned) in plans {
+    proposed = planner.plan(source, planned, limits, route).write(source).bytes
+    changes = [wanted[..], readers[..], urgent[..]].map(group => {
+      requests.for_each(proposed, group, limits.window).sum()
+        - requests.for_each(bytes, group, limits.window).sum()
+    })
+
+    if requests.for_each(proposed, urgent, limits.window) != [1] { continue }
+    if changes.all(change => change <= 0) and changes.any(change => change < 0) {
+      expect outcome.bytes == proposed
+      return answer
+    }
+  }
+
+  expect outcome.bytes == if before == [1] { bytes } else { usual }
+  if before == [1] { :kept_old } else { :missed }
+}
+
+test "every rule holds with an urgent path, and the first file that serves it is saved" (
+  seed: u32,
+) {
+  (job, readers) = random_job_with_patterns(seed)
+  var rng = random.new(seed)
+  route = samples.route(samples.random_links(edit rng, job.nodes))
+  needed = traffic.window_for(file.parse(samples.pack(job.nodes)), route)
+  limits = Limits { ..job.limits, window: needed + each(-1, 0, 100) }
+  patterns = readers.first_items(each(0, 30))
+  _ = check_rules(job.nodes, job.examples, limits, patterns, route)
+  _ = check_urgent(samples.Job { ..job, limits }, patterns, route)
+}
+
+// The window has room for the root and one of its three records, and at first that's /0.
+fn answer_for(urgent: Int, lines: Str, patterns: Str = "") -> Answer {
+  job = samples.Job {
+    nodes: [Node { links: [1, 2, 3] }] + List.filled(3, Node { padding: 100 }),
+    examples: examples.parse(lines),
+    limits: Limits { window: 200, allowance: 0, copy_limit: 0 },
+  }
+
+  check_urgent(job, examples.parse(patterns), samples.route([urgent]))
+}
+
+test "one request for the urgent path outranks any gain for the others" {
+  many = "/1\n".repeat(1000)
+  expect answer_for(1, many) == :as_usual
+  expect answer_for(2, many) == :with_everyone
+  expect answer_for(2, "") == :with_everyone
+  expect answer_for(0, many) == :kept_old
+  expect answer_for(0, "", patterns: many) == :kept_old
+}
+
+test "neither total rises by one request for the urgent path's sake" {
+  expect answer_for(2, "/0") == :missed
+  expect answer_for(2, "/1", patterns: "/0") == :missed
+}
+
+test "the urgent path gets a plan for fewer readers if the others would raise a total" {
+  // Beside the root and /3, there's room for the large record or both small ones. Only /0 has it
+  // yet.
+  small = Node { padding: 30 }
+  nodes = [Node { links: [1, 2, 3, 4] }, small, Node { padding: 100 }, small, Node {}]
+  limits = Limits { window: 228, allowance: 0, copy_limit: 0 }
+  many = "/1\n".repeat(100)
+  (lines, patterns, answer) = each(
+    ("/2", many[..], Answer.with_everyone),
+    ("/0\n/2", many[..], Answer.with_examples),
+    (many[..], "/0", Answer.moved_alone),
+  )
+
+  job = samples.Job { nodes, examples: examples.parse(lines), limits }
+  expect check_urgent(job, examples.parse(patterns), samples.route([3])) == answer
 }

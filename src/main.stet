@@ -182,28 +182,28 @@ fn run_arrange(source: cli.File, examples_source: cli.File, options: Arrange) fa
   // What's saved is what `arrange` returned, so its claims are about the file on the disk.
   claim before io.save(path, saved, _) {
     path == options.out.path()
-      and any arrange.arrange(_, _, _, _) returned arranged { saved == arranged.bytes }
+      and any arrange.arrange(_, _, _, _, _) returned arranged { saved == arranged.bytes }
   }
 
   // Those claims are about the user's limits, and the user's file and examples.
-  claim before arrange.arrange(_, _, _, given) {
+  claim before arrange.arrange(_, _, _, given, _) {
     size_in(options.window) == given.window
       and size_in(options.allowance) == given.allowance
       and size_in(options.copy_limit) == given.copy_limit
   }
 
-  claim before arrange.arrange(given, _, _, _) {
+  claim before arrange.arrange(given, _, _, _, _) {
     any io.read(path, _) returned contents { path == source.path() and given.bytes == contents }
   }
 
-  claim before arrange.arrange(_, given, _, _) {
+  claim before arrange.arrange(_, given, _, _, _) {
     any io.read(path, _) returned contents {
       path == examples_source.path()
         and any examples.parse(text) returned found { text == contents and given == found }
     }
   }
 
-  claim before arrange.arrange(packed, _, given, _) {
+  claim before arrange.arrange(packed, _, given, _, _) {
     if options.patterns is some(named) {
       are_read_from(named, packed.bytes, given)
     } else {

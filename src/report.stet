@@ -58,6 +58,7 @@ test "an example that got slower is owned up to" {
     copies: 2,
     examples: Counts { before: [1000, 2, 3], after: [4, 3, 3] },
     patterns: Counts { before: [], after: [] },
+    urgent: Counts { before: [], after: [] },
   }
 
   limits = Limits { window: 100, allowance: 2048, copy_limit: 50 }
