@@ -9,11 +9,12 @@ import ./examples { Example }
 import ./expansion
 import ./file { File }
 import ./listing
-import ./lookup
+import ./lookup { Route }
 import ./patterns
 import ./planner { Limits }
 import ./report
 import ./requests { Window }
+import ./traffic
 
 // Only these two write, and each has claims about what it may write.
 claim never uses files except [files.read, run_arrange, run_pack]
@@ -29,6 +30,7 @@ type Command =
 data Arrange {
   out: cli.File,                  // where to write the new file
   patterns: cli.File?,            // patterns of other readers to plan for
+  urgent: Text?,                  // a path to answer in one request, such as /halley/status
   window: Text = default_window,  // how many bytes a reader asks for at once
   allowance: Text = "0",          // how many bytes copies of records may add
   copy_limit: Text = "1K",        // the size of the largest record that may be copied
@@ -49,6 +51,7 @@ Command is cli.Cli
 Arrange is cli.Cli {
   out as "-o --out FILE"
   patterns as "--patterns PATTERNS"
+  urgent as "--urgent PATH"
   window as "--window SIZE"
   allowance as "--allowance SIZE"
   copy_limit as "--copy-limit SIZE"
@@ -139,6 +142,17 @@ fn parse_size(option: Str, text: Str) -> Size fails Stop {
 fn parse_window(text: Str) -> Window fails Stop {
   Window.of(parse_size("--window", text))
     else fail Stop { code: 2, message: "--window has to be at least 1" }
+}
+
+fn parse_urgent(path: Str, packed: File) -> Route fails Stop {
+  route = lookup.parse_route(system.raw_name_bytes(path))
+    else fail Stop { code: 2, message: "--urgent: {lookup.path_rule}" }
+
+  if lookup.locate(packed.bytes, route) is none {
+    fail Stop { code: 2, message: "--urgent: there's nothing at {path}" }
+  }
+
+  route
 }
 
 fn print(output: [u8]) fails Stop {
@@ -234,9 +248,14 @@ fn run_arrange(source: cli.File, examples_source: cli.File, options: Arrange) fa
   refuse_to_mix(options.out)
   bytes = read(source)
   packed = parse(source, bytes)
+  urgent: Route? = if options.urgent is some(path) { parse_urgent(path, packed) } else { none }
   wanted = read_examples(examples_source, packed)
   readers = if options.patterns is some(given) { read_patterns(given, packed) } else { [] }
-  arranged = arrange.arrange(packed, wanted, readers, limits)
+  arranged = arrange.arrange(packed, wanted, readers, limits, urgent)
+  if urgent is some(route) and arranged.misses_urgent() {
+    io.print_error(report.urgent_note(traffic.window_for(packed, route), limits.window))
+  }
+
   save(options.out, arranged.bytes)
   print(report.text(arranged, bytes.size, limits, has_patterns: options.patterns is not none))
 }

@@ -19,6 +19,7 @@ pub fn text(arranged: Arranged, old_size: Size, limits: Limits, has_patterns: Bo
   report.add("\nExamples: {fewer.with_commas()} faster, {more.with_commas()} slower, ")
   report.add("{(before.size - fewer - more).with_commas()} the same.\n")
   if has_patterns { report.add(patterns_line(arranged.patterns)) }
+  if not arranged.urgent.before.is_empty() { report.add(urgent_line(arranged.urgent)) }
   if not arranged.is_better() {
     report.add("No better arrangement was found, so the new file is the same as the old.\n")
   } else {
@@ -34,6 +35,22 @@ fn patterns_line(counts: Counts) -> Text {
   (_, slower) = faster_and_slower(counts)
   "Patterns: {counts.before.size.with_noun("reader")}, {counts.before.sum().with_noun("request")} "
     + "before and {counts.after.sum().with_commas()} after, {slower.with_commas()} slower.\n"
+}
+
+fn urgent_line(counts: Counts) -> Text {
+  "Urgent: {counts.before.sum().with_noun("request")} before "
+    + "and {counts.after.sum().with_commas()} after.\n"
+}
+
+// Says why the urgent lookup wasn't brought down to one request, which would take `needed` bytes.
+pub fn urgent_note(needed: Int, window: Int) -> Text {
+  reason = if needed > window {
+    "it needs {needed.with_commas()} bytes, and the window is {window.with_commas()}"
+  } else {
+    "each plan for it would raise the examples' or the patterns' total"
+  }
+
+  "slowlink: note: the urgent lookup takes more than one request: {reason}"
 }
 
 fn faster_and_slower(counts: Counts) -> (Int, Int) {
@@ -82,4 +99,9 @@ test "the patterns' line has singulars and commas" {
   many = Counts { before: List.filled(1000, 1) + [5000], after: List.filled(1001, 2) }
   expect patterns_line(many)
     == "Patterns: 1,001 readers, 6,000 requests before and 2,002 after, 1,000 slower.\n"
+}
+
+test "the urgent line has commas" {
+  expect urgent_line(Counts { before: [2000], after: [1000] })
+    == "Urgent: 2,000 requests before and 1,000 after.\n"
 }
