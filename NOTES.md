@@ -46,6 +46,7 @@ Rules 1 to 6 hold with patterns or without, and with an urgent path or without.
   request, though some other order would pass.
 - The urgent reader counts only in the report's "Urgent" line. A record that its path passes twice
   needs room in the window once.
+- There's one urgent path. If `--urgent` is given twice, the last counts, as with the other options.
 - In the plan, a pattern's reader weighs as much as an example, and a repeated line counts again.
 - `--patterns` always brings the report's "Patterns" line, even if they stand for no readers.
 - A blank's word is case-sensitive. A range on a later use of it is refused, even the same range.

@@ -61,9 +61,24 @@ The report's table and its "Examples" line still cover the examples alone, and i
 
 The two totals are judged apart. A new arrangement is saved only if neither rises and one falls.
 
+One lookup may be rare, and still be what someone waits on. Name it, and it takes a single request:
+
+    slowlink arrange weather.slk examples.txt --urgent /aws12/2026/365/status -o urgent.slk --allowance 256K
+
+The examples then need 13,497 requests, which is 58 more than without it. The urgent reader counts
+only in a line of its own:
+
+    Urgent: 3 requests before and 1 after.
+
+Bringing it down to one is also reason enough to save a new arrangement, but neither total may rise
+above the old file's for it. If the header and the path's records exceed the window, or no plan is
+found that keeps to that rule, you get the file that you would without `--urgent`, and a note on
+standard error. The exit code is still 0. A path that's malformed or finds nothing is refused.
+
 | Option | Default | Meaning |
 |-|-|-|
 | `--patterns PATTERNS` | none | Other readers to plan for. The examples or the patterns may be empty. |
+| `--urgent PATH` | none | One path, written as for `get`, to answer in a single request |
 | `--window SIZE` | 16K | How many bytes a reader asks for at once. `count` takes it too. |
 | `--allowance SIZE` | 0 | How many bytes copies may add to the file |
 | `--copy-limit SIZE` | 1K | The size of the largest record that may be copied |
@@ -173,7 +188,8 @@ src/patterns.stet reads the patterns, and src/expansion.stet turns them into mor
 src/planner.stet runs these steps for a few group sizes, and keeps the best result.
 
 1. src/traffic.stet follows the examples, and finds which records must be read before which.
-2. src/groups.stet cuts that tree into groups that each fit in one request.
+2. src/groups.stet cuts that tree into groups that each fit in one request. An urgent path's records
+   all go in the first.
 3. src/paging.stet merges and orders the groups by what readers fetch in succession.
 4. src/copies.stet spends the allowance where it saves the most requests for each byte.
 

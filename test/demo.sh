@@ -1,5 +1,5 @@
 #!/bin/sh
-# Runs README.md's example of patterns, in which they make up for a log of only 20 readers.
+# Runs README.md's examples of patterns, which make up for a log of only 20 readers, and of --urgent.
 set -eu
 
 python3 "$(dirname "$0")/../demo/weather.py"
@@ -17,3 +17,10 @@ test "$(wc -l < readers)" -eq 51300
 totals="$(requests old readers) requests before and $(requests new readers) after"
 grep -q "^Patterns: 51,300 readers, $totals, " report
 "$PROGRAM" expand new patterns.txt | cmp - readers
+
+echo /aws12/2026/365/status > urgent.txt
+"$PROGRAM" arrange old examples.txt --urgent "$(cat urgent.txt)" -o new --allowance 256K > report 2> notes
+test ! -s notes
+grep -qx 'Urgent: 3 requests before and 1 after\.' report
+test "$(requests old urgent.txt) $(requests new urgent.txt)" = "3 1"
+test "$(requests new examples.txt | tr -d ,)" -lt 14000
