@@ -148,11 +148,16 @@ either way:
   read-only records within the copy limit.
 - The copies' sizes add up to no more than the allowance, and the file has grown by no more.
 - Neither the examples' total of requests nor that of the patterns' readers has risen. One of them has
-  fallen, or else the file is byte for byte the old one.
+  fallen, or the urgent lookup has come down to one request, or else the file is byte for byte the old
+  one.
+- An urgent lookup that took one request still does. If it takes more in the new file, that file is the
+  one that would be saved without `--urgent`, and the note has been printed before it's saved.
 
-If the plan for all the readers fails that last check, the plan for the examples alone is tried. It's
-proved that the old bytes are never saved where that one would pass. Failing any other check would be
-a bug, and stops the program with nothing written. That this doesn't happen is only tested.
+If the plan for all the readers fails the check on the totals, the plan for the examples alone is
+tried. It's proved that the old bytes are never saved where that one would pass, unless that's to keep
+an urgent lookup at one request. That the plans bring an urgent path down to one whenever it fits is
+only tested. Failing a check on the file's records or size would be a bug, and stops the program with
+nothing written. That this doesn't happen is only tested.
 
 **Proved of the code itself:**
 
@@ -160,14 +165,14 @@ a bug, and stops the program with nothing written. That this doesn't happen is o
   that, short of running out of memory.
 - In such a file, the search for a link by its name finds what trying every link would, and a value
   that `get` prints is the one that the rules above speak of.
-- The requests of each example, and of each pattern's reader, are counted as the reader above would
-  make them.
+- The requests of each example, each pattern's reader and the urgent lookup are counted as the reader
+  above would make them, by `arrange` and by `count` alike.
 - Once patterns have been read, and unless they're refused for the names they'd try, each line gives
   one reader for each way to fill its blanks so that all its paths find something, in order, and no
   other. Those are the readers that `arrange` counts, and that `expand` turns into text. That `count`
   reads the same readers back from the text is only tested.
-- `arrange`, `count` and `expand` work on the file, the examples, the patterns and the sizes that their
-  options hold. `arrange` saves before it prints its report.
+- `arrange`, `count` and `expand` work on the file, the examples, the patterns, the urgent path and
+  the sizes that their options hold. `arrange` saves before it prints its report.
 - The only writes are `arrange`'s and `pack`'s saves to `--out`, once the system has said that it
   isn't one of the inputs. Another program could still change that in between.
 

@@ -11,6 +11,8 @@ import ./requests { Window }
 import ./rules
 import ./traffic
 
+part proofs/arrange
+
 // The requests that each reader takes.
 pub data Counts { before: List<Size>, after: List<Size> }
 
@@ -30,7 +32,7 @@ pub fn Arranged.misses_urgent(self) -> Bool { @urgent.after.sum() > 1 }
 // The two totals are judged apart, so no saving elsewhere can pay for a rise in either.
 pub fn Arranged.is_better(self) -> Bool {
   (for_examples, for_patterns) = (@examples.saving(), @patterns.saving())
-  is_hurried = @urgent.saving() > 0 and not @misses_urgent()
+  is_hurried = @urgent.before.sum() > 1 and not @misses_urgent()
   for_examples >= 0 and for_patterns >= 0 and (for_examples > 0 or for_patterns > 0 or is_hurried)
 }
 
@@ -56,6 +58,16 @@ spec fn is_gain(
   for_examples = reading.total(after, examples, window) - reading.total(before, examples, window)
   for_patterns = reading.total(after, patterns, window) - reading.total(before, patterns, window)
   max(for_examples, for_patterns) <= 0 and min(for_examples, for_patterns) < 0
+}
+
+// The one reader who looks up just the urgent route, if there is one.
+spec fn reader_of(urgent: Route?) -> [Example] {
+  if urgent is some(route) { [Example { routes: [route] }] } else { [] }
+}
+
+// Whether that reader needs more than one request.
+spec fn is_missed(bytes: [u8], urgent: Route?, window: Int) -> Bool {
+  urgent is some(route) and reading.after_routes(bytes, [route], window).size > 1
 }
 
 // Returns the file as it was, unless it finds an arrangement that needs fewer requests. `patterns`
@@ -92,18 +104,34 @@ pub fn arrange(
   claim reading.are_counts(result.patterns.after, result.bytes, patterns, limits.window)
   claim result.patterns.after.sum() <= result.patterns.before.sum()
 
+  // So are the urgent reader's, and the note on standard error goes by the last of these.
+  claim reading.are_counts(result.urgent.before, source.bytes, reader_of(urgent), limits.window)
+  claim reading.are_counts(result.urgent.after, result.bytes, reader_of(urgent), limits.window)
+  claim result.misses_urgent() == is_missed(result.bytes, urgent, limits.window)
+
+  // An urgent lookup that took one request still does.
+  spec was_missed = is_missed(source.bytes, urgent, limits.window)
+  claim if not was_missed { not result.misses_urgent() }
+
+  // The file only differs from the usual one to give the urgent lookup its one request.
+  spec usual_bytes = usual_arrangement(source, examples, patterns, limits).bytes
+  spec is_usually_missed = is_missed(usual_bytes, urgent, limits.window)
+  claim result.bytes == usual_bytes or (is_usually_missed and not result.misses_urgent())
+
   // Offsets only change for a gain.
   claim result.examples.after.sum() < result.examples.before.sum()
     or result.patterns.after.sum() < result.patterns.before.sum()
+    or (was_missed and not result.misses_urgent())
     or result.bytes == source.bytes
 
   // The report goes by this to say whether the file is unchanged.
-  claim result.is_better() == (result.bytes != source.bytes)
+  claim if result.is_better() returns is_better { is_better == (result.bytes != source.bytes) }
 
-  // The old bytes are never kept if the plan for the examples alone would have been a gain.
+  // The old bytes are never kept if the plan for the examples alone would have been a gain, unless
+  // they answer the urgent lookup in one request and the usual file doesn't.
   spec alone = planner.plan(source, examples, limits).write(source).bytes
   claim if is_gain(source.bytes, alone, examples, patterns, limits.window) {
-    result.bytes != source.bytes
+    result.bytes != source.bytes or (is_usually_missed and not was_missed)
   }
 
   claim result.bytes.size <= source.bytes.size + limits.allowance
@@ -134,6 +162,12 @@ fn usual_arrangement(
   patterns: [Example],
   limits: Limits,
 ) -> Arranged {
+  claim result.is_sound(source.bytes, examples, patterns, [], limits)
+  spec alone = planner.plan(source, examples, limits).write(source).bytes
+  claim if is_gain(source.bytes, alone, examples, patterns, limits.window) {
+    result.bytes != source.bytes
+  }
+
   // A plan for all the readers may trade one total for the other, where the examples' own doesn't.
   if not patterns.is_empty() {
     together = planner.plan(source, examples + patterns, limits)
@@ -153,22 +187,32 @@ fn with_urgent(
   limits: Limits,
   route: Route,
 ) -> Arranged {
+  proved require usual.is_sound(source.bytes, examples, patterns, [], limits)
+  claim result.is_sound(source.bytes, examples, patterns, reader_of(route), limits)
+  claim result.misses_urgent() == is_missed(result.bytes, route, limits.window)
+  claim if not is_missed(source.bytes, route, limits.window) { not result.misses_urgent() }
+  claim result.bytes == (old usual).bytes
+    or (is_missed((old usual).bytes, route, limits.window) and not result.misses_urgent())
+
   urgent: List<Example> = [Example { routes: [route] }]
   usual.urgent = compare(source.bytes, usual.bytes, urgent, limits.window)
-  if not usual.misses_urgent() or traffic.window_for(source, route) > limits.window { return usual }
+  if not usual.misses_urgent() { return usual }
 
-  // Plan for all the readers, then the examples alone, and then nobody else, which keeps the old
-  // order.
-  readers = examples + patterns
-  for count in Set.of([readers.size, examples.size, 0]) {
-    plan = planner.plan(source, readers[..count], limits, route)
-    arranged = carry_out(plan, source, examples, patterns, urgent, limits)
-    if arranged.is_better() and not arranged.misses_urgent() { return arranged }
+  // Plan for all the readers, then the examples alone, then nobody else, which keeps the old order.
+  if traffic.window_for(source, route) <= limits.window {
+    readers = examples + patterns
+    for count in Set.of([readers.size, examples.size, 0]) {
+      plan = planner.plan(source, readers[..count], limits, route)
+      arranged = carry_out(plan, source, examples, patterns, urgent, limits)
+      if arranged.is_better() and not arranged.misses_urgent() { return arranged }
+    }
   }
 
   // The others' gain isn't worth losing an urgent lookup that took one request already.
-  kept = usual.undone(source)
-  if kept.misses_urgent() { usual } else { kept }
+  if usual.urgent.before.sum() > 1 { return usual }
+
+  proof unchanged_keeps_rules(source, limits)
+  usual.undone(source)
 }
 
 // Writes and checks the planned file. Returns the old one if that's no better.
@@ -180,6 +224,8 @@ fn carry_out(
   urgent: [Example],
   limits: Limits,
 ) -> Arranged {
+  claim result.is_sound(source.bytes, examples, patterns, urgent, limits)
+
   written = plan.write(source)
   if written.bytes.size > source.bytes.size + limits.allowance {
     panic("the planner went over the allowance")
@@ -205,16 +251,13 @@ fn carry_out(
 
   if arranged.is_better() { return arranged }
 
-  proof rules.unchanged_is_allowed(source, limits.allowance, limits.copy_limit)
+  proof unchanged_keeps_rules(source, limits)
   arranged.undone(source)
 }
 
 fn compare(before: [u8], after: [u8], readers: [Example], window: Window) -> Counts {
   proved require file.is_well_formed(before) and file.is_well_formed(after)
-  claim reading.are_counts(result.before, before, readers, window)
-  claim reading.are_counts(result.after, after, readers, window)
-  claim result.before.sum() == reading.total(before, readers, window)
-  claim result.after.sum() == reading.total(after, readers, window)
+  claim result.compares(before, after, readers, window)
 
   Counts {
     before: requests.for_each(before, readers, window),

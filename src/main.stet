@@ -225,6 +225,23 @@ fn run_arrange(source: cli.File, examples_source: cli.File, options: Arrange) fa
     }
   }
 
+  claim before arrange.arrange(_, _, _, _, given) {
+    if options.urgent is some(path) {
+      given is not none and given == lookup.parse_route(system.raw_name_bytes(path))
+    } else {
+      given is none
+    }
+  }
+
+  // A file that misses the urgent lookup is only saved once the note on it has been printed.
+  claim before io.save(_, _, _) {
+    every arrange.arrange(_, _, _, _, _) returned arranged {
+      if arranged.misses_urgent() {
+        any report.urgent_note(_, _) returned note { io.print_error(note) called }
+      }
+    }
+  }
+
   // The one write is a whole-file save, to a file that was found to be none of the inputs.
   claim never uses files except [files.read, io.save]
   claim before io.save(path, _, _) {
