@@ -135,57 +135,59 @@ the rest of the record if that's more. It keeps what it has fetched until its li
 
 ## What's proved
 
-**Checked on every run.** The planner and the writer aren't proved. `arrange` checks their work
-before it saves. It's proved that it can only save bytes that pass, or the old bytes, and that
-either way:
+**Checked on every run.** The planner and the writer aren't proved. `arrange` checks their work,
+and saves either a file that passes or the old bytes. It's proved that, either way:
 
 - The new file is well formed.
 - Every path, among the examples or not, gives the same value from both files, or nothing from both.
-  The record that it ends at is writable just if it was before.
+  A writable record stays writable, and a read-only one stays read-only.
 - Paths that led to different records still do, even if those hold the same value.
 - Paths that met at a writable record, or at one over the copy limit, still meet at a single record.
-- Every old record is in the new file, even an unreachable one, and nothing else is but copies of
+- Every old record is in the new file, even an unreachable one. The only additions are copies of
   read-only records within the copy limit.
 - The copies' sizes add up to no more than the allowance, and the file has grown by no more.
-- Neither the examples' total of requests nor that of the patterns' readers has risen. One of them has
-  fallen, or the urgent lookup has come down to one request, or else the file is byte for byte the old
-  one.
-- An urgent lookup that took one request still does. If it takes more in the new file, that file is the
-  one that would be saved without `--urgent`, and the note has been printed before it's saved.
+- The examples' total of requests hasn't risen, and nor has that of the patterns' readers.
+- The file only changes if one of those totals falls, or the urgent lookup comes down to one request.
+- An urgent lookup that took one request still does.
+- If the urgent lookup is left at more than one request, you get the file that you would without
+  `--urgent`, and a note goes to standard error before it's saved. The lookup may be slower than it was.
 
-If the plan for all the readers fails the check on the totals, the plan for the examples alone is
-tried. It's proved that the old bytes are never saved where that one would pass, unless that's to keep
-an urgent lookup at one request. That the plans bring an urgent path down to one whenever it fits is
-only tested. Failing a check on the file's records or size would be a bug, and stops the program with
-nothing written. That this doesn't happen is only tested.
+A plan that loses or alters a record, or breaks the rules on copies, would be a bug, and stops the
+program with nothing written. That this doesn't happen is only tested.
+
+These rules don't promise a gain. A better order can be missed, and so can a single request for an
+urgent path that fits in the window (REVIEWS.md has cases). This much is proved: if planning for the
+examples alone would lower one total and raise neither, you don't get the old bytes back, unless
+that's to keep an urgent lookup at one request.
 
 **Proved of the code itself:**
 
-- A file is accepted just if it follows the format above. No bytes can crash the code that decides
-  that, short of running out of memory.
-- In such a file, the search for a link by its name finds what trying every link would, and a value
-  that `get` prints is the one that the rules above speak of.
-- The requests of each example, each pattern's reader and the urgent lookup are counted as the reader
-  above would make them, by `arrange` and by `count` alike.
-- Once patterns have been read, and unless they're refused for the names they'd try, each line gives
-  one reader for each way to fill its blanks so that all its paths find something, in order, and no
-  other. Those are the readers that `arrange` counts, and that `expand` turns into text. That `count`
-  reads the same readers back from the text is only tested.
-- `arrange`, `count` and `expand` work on the file, the examples, the patterns, the urgent path and
-  the sizes that their options hold. `arrange` saves before it prints its report.
-- The only writes are `arrange`'s and `pack`'s saves to `--out`, once the system has said that it
-  isn't one of the inputs. Another program could still change that in between.
+- A file is accepted if it follows the format above, and refused if it doesn't. No bytes can crash
+  that check, short of running out of memory.
+- In such a file, a lookup finds the record that its path leads to. `get` prints no value but one that
+  was found that way.
+- `arrange` and `count` count each reader's requests as the reader above would make them. That goes
+  for examples, patterns' readers and the urgent lookup. The totals and other numbers that they print
+  from those counts are only tested.
+- A line of patterns gives one reader for each way to fill its blanks so that all its paths find
+  something, in order, and no other, unless it's refused for trying too many names. `arrange` and
+  `expand` both use those readers. That `count` reads them back from `expand`'s text is only tested.
+- `arrange`, `count` and `expand` use the files, the urgent path and the sizes that you gave them.
+- `arrange` saves before it prints its report.
+- No file is written but the output of `arrange` or `pack`, and only after a check that it isn't one of
+  the inputs. Another program could still swap the files between the check and the save.
 
-**Where the proofs stop.** They take these as the meaning of their words: the code that picks out
-the root's offset and a record's fields (`root_offset`, `at`, `target` and `name_at`), and the plain
-definitions in src/file.stet, src/record.stet, src/lookup.stet, src/reading.stet, src/filling.stet
-and src/rules.stet. The code that's proved against them is also tested against bytes and counts
-worked by hand, and a separate reader in Python.
+**Where the proofs stop.** They begin once the command line, paths, examples and patterns have been
+read from text. That reading is only tested. They also trust the code that picks out the root's offset
+and a record's fields (`root_offset`, `at`, `target` and `name_at`), and the plain definitions in
+src/file.stet, src/record.stet, src/lookup.stet, src/reading.stet, src/filling.stet and
+src/rules.stet. To check those, the program is tested against bytes and counts worked by hand, and a
+separate reader in Python.
 
-**Only tested:** that the plans are good and the same each time, that a crash leaves the old output
-or the new, that nothing printed ends up in the output, what `pack` writes, exit codes, the text of
-reports, messages and `expand`'s lines, the limit on the names that patterns try, the options'
-defaults, and the reading of the command line, paths, examples, patterns and listings.
+**Also only tested:** that the plans are good and the same each time, that a crash leaves the old
+output or the new, that nothing printed ends up in the output, how `pack` reads a listing and what it
+writes, exit codes, the text of reports, messages and `expand`'s lines, the limit on the names that
+patterns try, and the options' defaults.
 
 ## How it plans
 
