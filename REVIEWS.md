@@ -1,5 +1,71 @@
 # Reviews
 
+## 2027-01-07, at c9d2f48
+
+A second look at the same code, where the review below didn't go. One more small bug, against the
+same rule. No wrong value, lost data or panic was found.
+
+### Bug: with `--urgent` and no patterns, an allowance can give a worse file than none
+
+NOTES.md says that a larger allowance "is never worse than no allowance". The review below only saw
+that broken with patterns, so try a fix on both cases.
+
+    cat > listing <<END
+    {"id": "root", "links": {"a": "A", "b": "D", "c": "H"}}
+    {"id": "A", "links": {"c": "D"}}
+    {"id": "D", "links": {"a": "G", "b": "E", "c": "F"}, "text": "$(printf %30s)"}
+    {"id": "E", "text": "$(printf %30s)"}
+    {"id": "F", "links": {"a": "G"}}
+    {"id": "G", "text": "$(printf %60s)"}
+    {"id": "H"}
+    END
+    printf '/b/c/a\n/b/c/a\n/a/c/a /c\n' > log
+    slowlink pack listing -o old
+    slowlink arrange old log --urgent /a/c/a -o new --window 290
+    slowlink arrange old log --urgent /a/c/a -o new --window 290 --allowance 1K
+
+| | Examples' requests | Urgent requests | Bytes |
+|-|-|-|-|
+| the old file | 6 | 2 | 339 |
+| no allowance | 4 | 1 | 339 |
+| `--allowance 1K` | **5** | 1 | **494** |
+
+The last run should need at most 4 requests, since the file before it is within its allowance too. It
+saved a larger file that needs 5, and exited with 0. NOTES.md also says that the usual file is saved if
+it answers the path in one request, as this one does, so here the two rules can't both hold.
+
+It's rare. Of 120,000 small random jobs, 5 gave a larger file for the same requests, and none gave more
+requests. This case came from varying those. It wasn't seen in 779 pairs of runs on the demo.
+
+### For the owner to decide
+
+1. **Patterns within the limit can take far more memory than README.md's 11 GB.** The limit counts the
+   names tried, but memory also grows with a line's length. On the 35 MB demo, with 20 examples and
+   `--allowance 256K`, this line has 4.8 million readers and took 10.9 GB:
+
+       /{a}/{y}/{d}/readings /{a}/{y}/{d}/calibration/units /{a}/2026/{e}/readings /{a}/2026/{e}/calibration/units
+
+   With `/{a}/{y}/{d}/status /date/{y}/{d}/{a}` and the same two paths for `2026` and `{e}` as well,
+   it passed 16 GB after 21 s, with no warning, and I stopped it.
+2. **A table that's read by rows and by columns can be arranged much better by giving a wrong window.**
+   Take 300 by 300 cells with 30-byte values, a directory for each row and column, and 2,000 readers
+   of a random whole row or column. With the default options they go from 307,658 requests to 139,937.
+   Arranged with `--window 2K`, the same readers, still fetching 16K, need only 84,009.
+
+### What was tried
+
+- Eleven shapes of file and readers, such as quadtrees, time series, grids, logs, skip lists, random
+  links and records larger than the window. Each was shuffled, arranged with three windows and two
+  allowances, and compared with its natural, depth-first and first-read orders. Without copies, the
+  plan was at worst 31% behind the best of those, and usually level or ahead. No run took over 5 s.
+- A record with 2 million links, all read by one reader (25 s), and paths of up to 600,000 names
+  through cycles, with windows up to 4M (under 4 s).
+- Names with Unicode spaces, NUL, `+`, `#`, `..` and 30 digits, through `pack`, `get`, `count` and
+  `expand`. Examples in UTF-16 and Latin-1. Listings with repeated keys, wrong types and bad base64.
+- Inputs from pipes, and examples swapped with patterns. Outputs that are a folder, a pipe, a full
+  device or a 255-byte name, a save that fails partway, and six runs saving to one name at once.
+- The same job on one to four cores, which gave the same bytes.
+
 ## 2027-01-07, at b3cd90e
 
 One small bug. No wrong value, wrong count, lost data or panic was found.
