@@ -1,16 +1,14 @@
 # Notes
 
 ## Open questions
-- **May the urgent lookup cost the other readers more than they paid before?** Here it may not, since
-  rule 2 outranks it. If one request would raise either total above the old file's, that counts as
-  "can't be done", though the path fits in the window. It's likeliest on a file that's already arranged.
+None.
 
 ## Rules that must always hold
 1. Every lookup returns exactly the same value from the new file, whether or not it was among the
    examples. One that found nothing still finds nothing.
 2. The examples, taken together, never need more round trips than they did before. Nor do the
    patterns' readers, taken together. Neither total rises, however much the other would gain, or the
-   urgent lookup.
+   urgent lookup, even if its path fits in the window.
 3. The copies never add up to more than the allowance, and the file never grows by more.
 4. A writable record is never duplicated, so a change to it is seen by every path that leads to it.
    No two records become one, and none becomes writable or stops being so.
