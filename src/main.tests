@@ -600,3 +600,29 @@ test "an urgent path that's malformed or finds nothing is refused" with scenario
     expect read_file_bytes("missing") is none
   })
 }
+
+test "a second --patterns or --urgent is refused, even with the same value" with scenarios {
+  with_status(() => {
+    write_file("a", "/halley\n")
+    write_file("b", "/\{x}\n")
+    (option, rest) = each(
+      ("--patterns", "a --patterns b -o a"),
+      ("--patterns", "b -o new --patterns=b"),
+      ("--urgent", "/nothing --urgent /halley/status -o new"),
+      ("--urgent", "/halley -o new --urgent=/halley"),
+    )
+    ended = run_command("arrange old log {option} {rest}")
+    expect read_file("a") == "/halley\n" and read_file_bytes("new") is none
+    expect ended.exit_code == 2 and ended.stdout == ""
+    expect ended.stderr.lines()[0] == "slowlink: {option}: it can only be given once"
+  })
+}
+
+test "for the other options, the last counts" with scenarios {
+  with_tool(() => {
+    expect growth(200, "--allowance 0 --allowance 1K --copy-limit 0 --copy-limit 1K") == 200
+    expect growth(200, "--allowance 1K --window 1M") == 0
+    expect run_command("arrange file wanted -o first -o last").exit_code == 0
+    expect read_file_bytes("first") is none and read_file_bytes("last") is not none
+  })
+}
