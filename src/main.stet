@@ -29,8 +29,8 @@ type Command =
 
 data Arrange {
   out: cli.File,                  // where to write the new file
-  patterns: cli.File?,            // patterns of other readers to plan for
-  urgent: Text?,                  // a path to answer in one request, such as /halley/status
+  patterns: List<cli.File>,       // patterns of other readers to plan for
+  urgent: List<Text>,             // a path to answer in one request, such as /halley/status
   window: Text = default_window,  // how many bytes a reader asks for at once
   allowance: Text = "0",          // how many bytes copies of records may add
   copy_limit: Text = "1K",        // the size of the largest record that may be copied
@@ -217,20 +217,15 @@ fn run_arrange(source: cli.File, examples_source: cli.File, options: Arrange) fa
     }
   }
 
+  // No --patterns or --urgent on the command line is ignored.
   claim before arrange.arrange(packed, _, given, _, _) {
-    if options.patterns is some(named) {
-      are_read_from(named, packed.bytes, given)
-    } else {
-      given.is_empty()
-    }
+    every named in options.patterns { are_read_from(named, packed.bytes, given) }
+      and if options.patterns.is_empty() { given.is_empty() }
   }
 
   claim before arrange.arrange(_, _, _, _, given) {
-    if options.urgent is some(path) {
-      given is not none and given == lookup.parse_route(system.raw_name_bytes(path))
-    } else {
-      given is none
-    }
+    (given is none) == options.urgent.is_empty()
+      and every path in options.urgent { given == lookup.parse_route(system.raw_name_bytes(path)) }
   }
 
   // A file that misses the urgent lookup is only saved once the note on it has been printed.
@@ -247,7 +242,7 @@ fn run_arrange(source: cli.File, examples_source: cli.File, options: Arrange) fa
   claim before io.save(path, _, _) {
     is_apart(source.path(), path)
       and is_apart(examples_source.path(), path)
-      and if options.patterns is some(given) { is_apart(given.path(), path) }
+      and every given in options.patterns { is_apart(given.path(), path) }
   }
 
   // The report comes after the file is saved.
@@ -261,20 +256,25 @@ fn run_arrange(source: cli.File, examples_source: cli.File, options: Arrange) fa
 
   refuse_to_replace(source, options.out)
   refuse_to_replace(examples_source, options.out)
-  if options.patterns is some(given) { refuse_to_replace(given, options.out) }
+  if options.patterns.last() is some(given) { refuse_to_replace(given, options.out) }
   refuse_to_mix(options.out)
   bytes = read(source)
   packed = parse(source, bytes)
-  urgent: Route? = if options.urgent is some(path) { parse_urgent(path, packed) } else { none }
+  urgent: Route? = if options.urgent.last() is some(path) {
+    parse_urgent(path, packed)
+  } else {
+    none
+  }
+
   wanted = read_examples(examples_source, packed)
-  readers = if options.patterns is some(given) { read_patterns(given, packed) } else { [] }
+  readers = if options.patterns.last() is some(given) { read_patterns(given, packed) } else { [] }
   arranged = arrange.arrange(packed, wanted, readers, limits, urgent)
   if urgent is some(route) and arranged.misses_urgent() {
     io.print_error(report.urgent_note(traffic.window_for(packed, route), limits.window))
   }
 
   save(options.out, arranged.bytes)
-  print(report.text(arranged, bytes.size, limits, has_patterns: options.patterns is not none))
+  print(report.text(arranged, bytes.size, limits, has_patterns: not options.patterns.is_empty()))
 }
 
 fn run_pack(source: cli.File, options: Pack) fails Stop {
