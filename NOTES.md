@@ -14,10 +14,11 @@ None.
    No two records become one, and none becomes writable or stops being so.
 5. Only small records are duplicated, and no record is lost.
 6. A damaged input is refused, and a run that fails never leaves half an output or harms an input.
-   The patterns are an input too.
+   The patterns are an input too, so a file that `--patterns` names is never overwritten.
 7. `expand` prints exactly the readers that the patterns stand for, and `count` on them gives the two
    totals on the report's "Patterns" line.
 8. The urgent lookup takes one request in the saved file, or else standard error says that it doesn't.
+   A path that `--urgent` names is never ignored.
 9. The "Urgent" line's two numbers are what `count` gives for that path, on the old file and the new.
 
 Rules 1 to 6 hold with patterns or without, and with an urgent path or without.
@@ -44,7 +45,6 @@ Rules 1 to 6 hold with patterns or without, and with an urgent path or without.
   request, though some other order would pass.
 - The urgent reader counts only in the report's "Urgent" line. A record that its path passes twice
   needs room in the window once.
-- There's one urgent path. If `--urgent` is given twice, the last counts, as with the other options.
 - In the plan, a pattern's reader weighs as much as an example, and a repeated line counts again.
 - `--patterns` always brings the report's "Patterns" line, even if they stand for no readers.
 - A blank's word is case-sensitive. A range on a later use of it is refused, even the same range.

@@ -83,8 +83,9 @@ standard error. The exit code is still 0. A path that's malformed or finds nothi
 | `--allowance SIZE` | 0 | How many bytes copies may add to the file |
 | `--copy-limit SIZE` | 1K | The size of the largest record that may be copied |
 
-K, M and G are powers of 1,024. The exit code is 1 if `get` finds nothing, 2 for a bad option or
-input, and 3 if the output can't be written.
+A second `--patterns` or `--urgent` is refused. For any other option, the last one counts. K, M and G
+are powers of 1,024. The exit code is 1 if `get` finds nothing, 2 for a bad option or input, and 3 if
+the output can't be written.
 
 Both files are held in memory. On four cores, a 1 GB file with a million examples took 18 s and 2.7
 GB. One of 11 million tiny records took about the same. The patterns' readers are held too. Five

@@ -29,12 +29,15 @@ type Command =
 
 data Arrange {
   out: cli.File,                  // where to write the new file
-  patterns: List<cli.File>,       // patterns of other readers to plan for
-  urgent: List<Text>,             // a path to answer in one request, such as /halley/status
+  patterns: Once<cli.File>,       // patterns of other readers to plan for
+  urgent: Once<Text>,             // a path to answer in one request, such as /halley/status
   window: Text = default_window,  // how many bytes a reader asks for at once
   allowance: Text = "0",          // how many bytes copies of records may add
   copy_limit: Text = "1K",        // the size of the largest record that may be copied
 }
+
+// An option's value, if it's given. Any other option goes by the last of its values.
+type Once<T> = List<T> where it.size <= 1, "it can only be given once"
 
 data Pack {
   out: cli.File,  // where to write the file
@@ -353,7 +356,14 @@ fn run(command: Command) fails Stop {
 }
 
 fn main() -> u8 {
-  command = cli.read<Command>("slowlink") catch e { return cli.report(e) }
+  command = cli.read<Command>("slowlink", prints_help: false) catch e {
+    if e.reason is not :help { return cli.report(e) }
+
+    // cli says this of every List, and ours are all `Once`.
+    for line in e.help { Console.print("{line}".trim_suffix(" (can be repeated)")) }
+    return 0
+  }
+
   run(command) catch stop {
     return io.report(stop.code, "slowlink: {system.unquoted_line(stop.message)}")
   }

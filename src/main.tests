@@ -611,10 +611,9 @@ test "a second --patterns or --urgent is refused, even with the same value" with
       ("--urgent", "/nothing --urgent /halley/status -o new"),
       ("--urgent", "/halley -o new --urgent=/halley"),
     )
-    ended = run_command("arrange old log {option} {rest}")
+    expect run_command("arrange old log {option} {rest}")
+      == refusal(2, "{option}: it can only be given once (see --help)")
     expect read_file("a") == "/halley\n" and read_file_bytes("new") is none
-    expect ended.exit_code == 2 and ended.stdout == ""
-    expect ended.stderr.lines()[0] == "slowlink: {option}: it can only be given once"
   })
 }
 
@@ -624,5 +623,13 @@ test "for the other options, the last counts" with scenarios {
     expect growth(200, "--allowance 1K --window 1M") == 0
     expect run_command("arrange file wanted -o first -o last").exit_code == 0
     expect read_file_bytes("first") is none and read_file_bytes("last") is not none
+  })
+}
+
+test "the help doesn't offer to repeat them" with scenarios {
+  with_tool(() => {
+    ended = run_command("arrange --help")
+    expect ended.exit_code == 0 and ended.stderr == "" and not ended.stdout.contains("repeat")
+    expect ended.stdout.contains("  --patterns PATTERNS  patterns of other readers to plan for\n")
   })
 }
