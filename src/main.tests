@@ -633,3 +633,34 @@ test "the help doesn't offer to repeat them" with scenarios {
     expect ended.stdout.contains("  --patterns PATTERNS  patterns of other readers to plan for\n")
   })
 }
+
+// Packs "old", whose readers need several requests each with a window of 100 bytes.
+fn with_loops(scene: fn()) {
+  (short, long) = (".".repeat(60), ".".repeat(300))
+  with_tool(() => {
+    write_file(
+      "listing",
+      """
+        \{"id": "root", "links": \{"a": "A", "c": "C", "d": "D"}, "text": "{short}"}
+        \{"id": "A", "links": \{"a": "E", "d": "E"}, "text": "{long}"}
+        \{"id": "D", "links": \{"d": "E"}, "text": "0123456789"}
+        \{"id": "E"}
+        \{"id": "C", "links": \{"a": "root", "b": "root", "d": "root"}}
+        """,
+    )
+    expect run_command("pack listing -o old") == CommandResult {}
+    scene()
+  })
+}
+
+test "a lone CR ends a line of examples or patterns, and its comment" with scenarios {
+  with_loops(() => {
+    write_file("cr", "# Monday\r/d/d\r/a/a # late\r\n/c\r")
+    expect run_command("count old cr --window 4K --window 100")
+      == CommandResult { stdout: "10 requests for 3 examples\n" }
+
+    write_file("shapes", "# two lines\r/a/\{x}\r/c/\{x} /\{x}\r")
+    expect run_command("expand old shapes")
+      == CommandResult { stdout: "/a/a\n/a/d\n/c/a /a\n/c/d /d\n" }
+  })
+}
