@@ -664,3 +664,18 @@ test "a lone CR ends a line of examples or patterns, and its comment" with scena
       == CommandResult { stdout: "/a/a\n/a/d\n/c/a /a\n/c/d /d\n" }
   })
 }
+
+test "any mix of line ends gives the readers, notes and line numbers that LF does" with scenarios {
+  with_tool(() => {
+    // An empty line is left out of the mix, since its LF would join a CR before it.
+    var mixed = ""
+    lines = ["# first", "/log # second", " ", each("/nothing", "bad")]
+    for line in lines { mixed.add(line + each("\n", "\r\n", "\r")) }
+    command = each("count file saved", "expand file saved")
+
+    write_file("saved", lines.join("\n"))
+    expected = run_command(command)
+    write_file("saved", mixed)
+    expect run_command(command) == expected
+  })
+}
