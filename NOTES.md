@@ -62,7 +62,7 @@ Rules 1 to 6 hold with patterns or without, and with an urgent path or without.
 - An example's path that finds nothing counts as far as it gets, and standard error says how many
   there were.
 - Lines of examples, patterns and listings end with LF or CR LF, and a byte-order mark at the start
-  is ignored. A lone CR doesn't end a line, so examples that only have those count as one reader.
+  is ignored. A lone CR ends a line of examples or patterns too, but in a listing it's a space.
 - Empty names in a path are skipped, so `/a//b/` is `/a/b`.
 - `get` prints a value's exact bytes, with no newline added.
 - An output that is one of the inputs is refused. Any other existing file is replaced.

@@ -46,7 +46,7 @@ data OpenLink { line: Size, offset: Size, link: u32, target_id: Text }
 pub fn pack(listing: [u8]) -> List<u8> fails Mistake {
   var bytes = List.filled(file.header_size, u8(0))
   var offsets = Map<Text, Size>(), open_links = List<OpenLink>()
-  for index, source in plain_text.lines(listing) {
+  for index, source in plain_text.json_lines(listing) {
     if source.trim().is_empty() { continue }
     line = index + 1
     offset = bytes.size

@@ -23,3 +23,7 @@ test "a mistake is reported with its line" {
   expect pack(`{"id": "root", "links": {"a": "b"}}`) fails :unknown_id(1, "b")
   expect pack(`{"id": "a"}` + "\n" + `{"id": "a"}`) fails :repeated_id(2, "a")
 }
+
+test "a lone CR is a space, and doesn't end a line" {
+  expect pack("\{\"id\":\r\"root\"}") == pack(`{"id": "root"}`)
+}
