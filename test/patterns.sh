@@ -1,5 +1,5 @@
 #!/bin/sh
-# Runs the built program on patterns at the limit of 5,000,000 names, and on a very long one.
+# Runs the built program on patterns at each of their two limits, and on a very long one.
 set -eu
 
 # The root has 2,000 links, to a record with 2,499. That makes 2,000 + 2,000 * 2,499 names to try.
@@ -16,20 +16,31 @@ echo '/{a}/{b:7-8}' > most
 "$PROGRAM" expand file most > readers
 test "$(wc -l < readers)" -eq 4000
 
-# Takes the number of the line that's at fault, and then the command.
+# Takes the end of the message, and then the command.
 refused() {
-  line=$1
+  message=$1
   shift
   code=0
   "$PROGRAM" "$@" > output 2> error || code=$?
   test "$code" -eq 2
   test ! -s output
-  grep -q ": line $line: more than 5,000,000 names would have to be tried$" error
+  grep -q ": $message$" error
 }
 
 printf '%s\n' '/{a}/{b:7-8}' '# one more' '/1/1/{c}' > more
-refused 3 expand file more
-refused 3 arrange file readers --patterns more -o new
+excess='line 3: more than 5,000,000 names would have to be tried'
+refused "$excess" expand file more
+refused "$excess" arrange file readers --patterns more -o new
+test ! -e new
+
+# These 100,000 readers have 1,000 names each, since a bare / counts as one.
+awk 'BEGIN { printf "/{a}/{b:1-50}"; for (n = 0; n < 998; n++) printf " /"; print "" }' > most
+test "$("$PROGRAM" expand file most | wc -l)" -eq 100000
+
+{ cat most; printf '%s\n' '# one more' /; } > more
+excess='line 3: the readers would have more than 100,000,000 names in all'
+refused "$excess" expand file more
+refused "$excess" arrange file readers --patterns more -o new
 test ! -e new
 
 # A path of 200,000 different blanks, each with one name to try.
