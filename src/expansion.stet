@@ -12,11 +12,19 @@ part proofs/expansion
 // The most names that all the patterns' blanks may try.
 pub const max_tries = 5_000_000
 
+// The most names that all their readers' paths may have.
+pub const max_names = 100_000_000
+
 pub data TooManyTries { line: Size }
+pub data TooManyNames { line: Size }
 
 // Returns each pattern's readers. The bytes have to be a well-formed file.
-pub fn readers(bytes: [u8], all: [Pattern], limit: Size = max_tries) -> List<List<Example>>
-    fails TooManyTries {
+pub fn readers(
+  bytes: [u8],
+  all: [Pattern],
+  limit: Size = max_tries,
+  _name_limit: Size = max_names,
+) -> List<List<Example>> fails TooManyTries | TooManyNames {
   proved require file.is_well_formed(bytes)
   claim if succeeds {
     result.size == all.size

@@ -144,3 +144,27 @@ test "the readers are those that trying every name in every blank would find" (s
   expect readers(samples.pack(nodes), patterns.parse(text))
     == lines.map(line => line.model_readers(nodes))
 }
+
+test "patterns are refused at the line whose readers pass the limit on names, and no sooner" (
+  seed: u32,
+) {
+  var rng = random.new(seed)
+  nodes = samples.random_nodes(edit rng)
+  lines = [random_line(edit rng), random_line(edit rng), random_line(edit rng)]
+  bytes = samples.pack(nodes)
+  all = patterns.parse(lines.map(line => line.written()).join("\n"))
+
+  var total = 0
+  for index, line in lines {
+    routes = line.model_readers(nodes).flat_map(found => found.routes)
+    if routes.is_empty() { continue }
+    added = routes.sum(route => route.size) + routes.count(route => route.is_empty())
+    for name_limit in [total, total + added - 1] {
+      expect readers(bytes, all, max_tries, name_limit) fails TooManyNames { line: index + 1 }
+    }
+
+    total += added
+  }
+
+  expect readers(bytes, all, max_tries, total) == readers(bytes, all)
+}

@@ -101,9 +101,13 @@ fn read_patterns(source: cli.File, packed: File) -> List<Example> fails Stop {
     fail bad_input(source, "line {mistake.line}: {mistake.problem.message}")
   }
 
-  by_line = expansion.readers(packed.bytes, lines) catch expansion.TooManyTries(excess) {
-    limit = expansion.max_tries.with_commas()
-    fail bad_input(source, "line {excess.line}: more than {limit} names would have to be tried")
+  by_line = expansion.readers(packed.bytes, lines) catch e {
+    (tries, names) = (expansion.max_tries.with_commas(), expansion.max_names.with_commas())
+    fail bad_input(source, match e {
+      expansion.TooManyTries(at) => "line {at.line}: more than {tries} names would have to be tried"
+      expansion.TooManyNames(at) =>
+        "line {at.line}: the readers would have more than {names} names in all"
+    })
   }
 
   var found = List<Example>()
@@ -127,7 +131,7 @@ fn read_patterns(source: cli.File, packed: File) -> List<Example> fails Stop {
 spec fn are_read_from(source: cli.File, bytes: [u8], readers: [Example]) -> Bool {
   any io.read(path, _) returned contents {
     path == source.path() and any patterns.parse(text) returned lines {
-      text == contents and any expansion.readers(searched, given, _) returned by_line {
+      text == contents and any expansion.readers(searched, given, _, _) returned by_line {
         searched == bytes and given == lines and readers == by_line.flat_map(each => each)
       }
     }
