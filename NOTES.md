@@ -51,6 +51,8 @@ Rules 1 to 6 hold with patterns or without, and with an urgent path or without.
 - Toward the 5,000,000 names, a word's first use tries every link of the record that it has reached,
   even those outside its range. Written-out names and a word's later uses count for nothing. A line is
   worked from left to right, so a path that finds nothing only spares the blanks that come after it.
+- Patterns that pass both that limit and the one of 100,000,000 are refused for whichever they pass
+  first, as their readers are found in order.
 - Braces in a comment are ignored. All the patterns are checked for mistakes before any is expanded.
 - The plan isn't always the best possible. It may find no gain for a chain that's read from both ends.
 - Records that none of the plan's readers read go at the end of the file, in their old order.

@@ -109,8 +109,10 @@ brace in a path is refused, so write `%7B` and `%7D` for real ones.
 A line stands for one reader for each way to fill its blanks so that all of its paths find something.
 If there's none, standard error gets a note. Readers come line by line, and blanks are filled from
 left to right, each trying names in ascending order of their bytes. Patterns that need more than
-5,000,000 names to be tried in all are refused. `expand` prints the readers as examples, with each
-byte of a name but ASCII letters, digits and `-._~` written as `%` and two hex digits.
+5,000,000 names to be tried in all are refused. So are those whose readers would have more than
+100,000,000 names in all, counting each name of each path of each reader, and a bare `/` as one.
+`expand` prints the readers as examples, with each byte of a name but ASCII letters, digits and
+`-._~` written as `%` and two hex digits.
 
 **A listing,** for `pack`, has a line of JSON for each record, in the file's order. One has the id
 `root`. A value is `text` or `base64`, and only `id` is required. Links may be shared or form cycles.
@@ -171,7 +173,7 @@ that's to keep an urgent lookup at one request.
   for examples, patterns' readers and the urgent lookup. The totals and other numbers that they print
   from those counts are only tested.
 - A line of patterns gives one reader for each way to fill its blanks so that all its paths find
-  something, in order, and no other, unless it's refused for trying too many names. `arrange` and
+  something, in order, and no other, unless it's refused for passing a limit. `arrange` and
   `expand` both use those readers. That `count` reads them back from `expand`'s text is only tested.
 - `arrange`, `count` and `expand` use the files, the urgent path and the sizes that you gave them.
 - `arrange` saves before it prints its report.
@@ -187,8 +189,8 @@ separate reader in Python.
 
 **Also only tested:** that the plans are good and the same each time, that a crash leaves the old
 output or the new, that nothing printed ends up in the output, how `pack` reads a listing and what it
-writes, exit codes, the text of reports, messages and `expand`'s lines, the limit on the names that
-patterns try, and the options' defaults.
+writes, exit codes, the text of reports, messages and `expand`'s lines, the two limits on
+patterns, and the options' defaults.
 
 ## How it plans
 

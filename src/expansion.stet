@@ -23,7 +23,7 @@ pub fn readers(
   bytes: [u8],
   all: [Pattern],
   limit: Size = max_tries,
-  _name_limit: Size = max_names,
+  name_limit: Size = max_names,
 ) -> List<List<Example>> fails TooManyTries | TooManyNames {
   proved require file.is_well_formed(bytes)
   claim if succeeds {
@@ -32,10 +32,13 @@ pub fn readers(
   }
 
   // This comes first, so that patterns which stand for far too much can't fill the memory.
-  var tries = 0
+  var tries = 0, names = 0
   for pattern in all {
     var search = Search(bytes, pattern.steps)
+    names_each = name_count(pattern.steps)
     while not search.is_over() {
+      if search.is_filled() { names += names_each }
+      if names > name_limit { fail TooManyNames { line: pattern.line } }
       search.advance()
       if tries + search.tries > limit { fail TooManyTries { line: pattern.line } }
     }
@@ -44,6 +47,11 @@ pub fn readers(
   }
 
   all.map(pattern => readers_of(bytes, pattern.steps))
+}
+
+// How many names each of a line's readers has. A bare / counts as one.
+fn name_count(steps: [Step]) -> Int {
+  steps.split_where(step => step is :next_path).sum(path => max(path.size, 1))
 }
 
 fn readers_of(bytes: [u8], steps: [Step]) -> List<Example> {

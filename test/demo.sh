@@ -24,3 +24,12 @@ test ! -s notes
 grep -qx 'Urgent: 3 requests before and 1 after\.' report
 test "$(requests old urgent.txt) $(requests new urgent.txt)" = "3 1"
 test "$(requests new examples.txt | tr -d ,)" -lt 14000
+
+# This line tries few enough names, but its readers would have 163 million, and take over 15 GB.
+echo '/{a}/{y}/{d}/readings /{a}/{y}/{d}/calibration/units /{a}/2026/{e}/readings' \
+  '/{a}/2026/{e}/calibration/units /{a}/{y}/{d}/status /date/{y}/{d}/{a} /{a}/2026/{e}/status' \
+  '/date/2026/{e}/{a}' > long.txt
+code=0
+"$PROGRAM" arrange old few.txt --patterns long.txt -o long --allowance 256K 2> notes || code=$?
+test "$code" -eq 2
+grep -q 'long.txt: line 1: .* 100,000,000 names' notes
