@@ -679,3 +679,58 @@ test "any mix of line ends gives the readers, notes and line numbers that LF doe
     expect run_command(command) == expected
   })
 }
+
+test "an allowance doesn't cost the patterns a request" with scenarios {
+  with_loops(() => {
+    write_file("log", "/d/d\n")
+    write_file("a", "/a/a /c/a/c\n/a /a/d\n")
+    report = """
+                         before  after
+      requests                3      2
+      per example          3.00   2.00
+      slowest example         3      2
+      bytes in the file     576    576
+
+      Examples: 1 faster, 0 slower, 0 the same.
+      Patterns: 2 readers, 8 requests before and 7 after, 0 slower.
+      Copies: 0, using 0 of the 1,024 bytes allowed.
+
+      """
+    expect run_command("arrange old log --patterns a -o new --window 100 --allowance 1K")
+      == CommandResult { stdout: report }
+  })
+}
+
+test "an allowance doesn't cost the examples a request, with an urgent path" with scenarios {
+  with_tool(() => {
+    (short, long) = (".".repeat(30), ".".repeat(60))
+    write_file(
+      "listing",
+      """
+        \{"id": "root", "links": \{"a": "A", "b": "D", "c": "H"}}
+        \{"id": "A", "links": \{"c": "D"}}
+        \{"id": "D", "links": \{"a": "G", "b": "E", "c": "F"}, "text": "{short}"}
+        \{"id": "E", "text": "{short}"}
+        \{"id": "F", "links": \{"a": "G"}}
+        \{"id": "G", "text": "{long}"}
+        \{"id": "H"}
+        """,
+    )
+    write_file("log", "/b/c/a\n/b/c/a\n/a/c/a /c\n")
+    report = """
+                         before  after
+      requests                6      4
+      per example          2.00   1.33
+      slowest example         2      2
+      bytes in the file     339    339
+
+      Examples: 2 faster, 0 slower, 1 the same.
+      Urgent: 2 requests before and 1 after.
+      Copies: 0, using 0 of the 1,024 bytes allowed.
+
+      """
+    expect run_command("pack listing -o old") == CommandResult {}
+    expect run_command("arrange old log --urgent /a/c/a -o new --window 290 --allowance 1K")
+      == CommandResult { stdout: report }
+  })
+}
