@@ -70,6 +70,44 @@ spec fn is_missed(bytes: [u8], urgent: Route?, window: Int) -> Bool {
   urgent is some(route) and reading.after_routes(bytes, [route], window).size > 1
 }
 
+// Whether the first file ranks below the second: by the urgent lookup, then by the two totals added
+// together, and then by size.
+spec fn is_worse(
+  first: [u8],
+  second: [u8],
+  examples: [Example],
+  patterns: [Example],
+  urgent: Route?,
+  window: Int,
+) -> Bool {
+  is_first_missed = is_missed(first, urgent, window)
+  if is_first_missed != is_missed(second, urgent, window) { return is_first_missed }
+
+  extra = reading.total(first, examples, window)
+    + reading.total(first, patterns, window)
+    - reading.total(second, examples, window)
+    - reading.total(second, patterns, window)
+  extra > 0 or (extra == 0 and first.size > second.size)
+}
+
+// An allowance never gives a worse file than none. That leaves out the runs that come down to the
+// examples' own plan either way, for which the planner answers, and is only tested.
+pub proof fn allowance_never_hurts(
+  source: File,
+  examples: [Example],
+  patterns: [Example],
+  limits: Limits,
+  urgent: Route?,
+) {
+  spec allowed = arrange(source, examples, patterns, limits, urgent).bytes
+  spec without =
+    arrange(source, examples, patterns, Limits { ..limits, allowance: 0 }, urgent).bytes
+  claim if not patterns.is_empty()
+      or (urgent is not none and not is_missed(without, urgent, limits.window)) {
+    not is_worse(allowed, without, examples, patterns, urgent, limits.window)
+  }
+}
+
 // Returns the file as it was, unless it finds an arrangement that needs fewer requests. `patterns`
 // has the readers that the patterns stand for, and `urgent` is a lookup to answer in one request.
 pub fn arrange(

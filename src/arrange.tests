@@ -293,3 +293,26 @@ test "the urgent path gets a plan for fewer readers if the others would raise a 
   job = samples.Job { nodes, examples: examples.parse(lines), limits }
   expect check_urgent(job, examples.parse(patterns), samples.route([3])) == answer
 }
+
+// The urgent lookup's miss, all the other requests, and the size. Lower is better.
+fn rank_of(bytes: [u8], readers: [Example], urgent: Route?, window: Window) -> (Bool, Int, Int) {
+  is_late =
+    urgent is some(route) and requests.for_each(bytes, [Example { routes: [route] }], window) != [1]
+  (is_late, requests.for_each(bytes, readers, window).sum(), bytes.size)
+}
+
+test "an allowance never gives a worse file than none, whatever else is given" (seed: u32) {
+  (job, readers) = random_job_with_patterns(seed)
+  var rng = random.new(seed)
+  route = samples.route(samples.random_links(edit rng, job.nodes))
+  urgent: Route? = if each(false, true) { route } else { none }
+  patterns = readers.first_items(each(0, 2, 30))
+  bytes = samples.pack(job.nodes)
+  source = file.parse(bytes)
+  ranks = [job.limits, Limits { ..job.limits, allowance: 0 }].map(limits => {
+    saved = arrange(source, job.examples, patterns, limits, urgent).bytes
+    rank_of(saved, job.examples + patterns, urgent, limits.window)
+  })
+
+  expect ranks[0] <= ranks[1]
+}
