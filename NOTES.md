@@ -20,8 +20,11 @@ None.
 8. The urgent lookup takes one request in the saved file, or else standard error says that it doesn't.
    A path that `--urgent` names is never ignored.
 9. The "Urgent" line's two numbers are what `count` gives for that path, on the old file and the new.
+10. The file saved with an allowance never ranks below the one that the same run saves without. Files
+    rank by whether the urgent lookup takes one request, then by fewer requests, with the two totals
+    added, and then by fewer bytes. This outranks the rules below on which file is saved.
 
-Rules 1 to 6 hold with patterns or without, and with an urgent path or without.
+Rules 1 to 6 and 10 hold with patterns or without, and with an urgent path or without.
 
 ## Other rules
 - Only the program's own format is read, and requests are counted for README.md's reader alone.
@@ -57,8 +60,8 @@ Rules 1 to 6 hold with patterns or without, and with an urgent path or without.
 - The plan isn't always the best possible. It may find no gain for a chain that's read from both ends.
 - Records that none of the plan's readers read go at the end of the file, in their old order.
 - Offsets change, so a reader mustn't carry cached bytes or offsets from the old file to the new.
-- A larger allowance may go unused, and is never worse than no allowance. It can be worse than a
-  smaller one.
+- An allowance may go unused, and can be worse than a smaller one, though never than none. If the files
+  with it and without rank the same, the one with it is saved.
 - An original is kept even if all its links now lead to copies, so some of the allowance may be wasted.
 - The same inputs always give the same file.
 - An example's path that finds nothing counts as far as it gets, and standard error says how many

@@ -75,6 +75,10 @@ above the old file's for it. If the header and the path's records exceed the win
 found that keeps to that rule, you get the file that you would without `--urgent`, and a note on
 standard error. The exit code is still 0. A path that's malformed or finds nothing is refused.
 
+An allowance never gives a worse file than none. Files rank by whether the urgent lookup takes one
+request, then by the two totals added, and then by size. To be sure of that, a run with patterns or
+an urgent path is also planned without its allowance, and the better file is saved.
+
 | Option | Default | Meaning |
 |-|-|-|
 | `--patterns PATTERNS` | none | Other readers to plan for. The examples or the patterns may be empty. |
@@ -154,6 +158,8 @@ and saves either a file that passes or the old bytes. It's proved that, either w
 - An urgent lookup that took one request still does.
 - If the urgent lookup is left at more than one request, you get the file that you would without
   `--urgent`, and a note goes to standard error before it's saved. The lookup may be slower than it was.
+- The file doesn't rank below the one that you'd get with no allowance, if the patterns stand for any
+  readers, or that file answers an urgent lookup in one request. For other runs, that's only tested.
 
 A plan that loses or alters a record, or breaks the rules on copies, would be a bug, and stops the
 program with nothing written. That this doesn't happen is only tested.

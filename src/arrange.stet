@@ -36,6 +36,16 @@ pub fn Arranged.is_better(self) -> Bool {
   for_examples >= 0 and for_patterns >= 0 and (for_examples > 0 or for_patterns > 0 or is_hurried)
 }
 
+// Lower is better.
+fn Arranged.rank(self) -> (Bool, Int, Int) {
+  (@misses_urgent(), @examples.after.sum() + @patterns.after.sum(), @bytes.size)
+}
+
+// A tie goes to the first.
+fn better_of(take first: Arranged, take second: Arranged) -> Arranged {
+  if second.rank() < first.rank() { second } else { first }
+}
+
 // The old file, with the same readers.
 fn Arranged.undone(self, source: File) -> Arranged {
   Arranged {
@@ -99,12 +109,12 @@ pub proof fn allowance_never_hurts(
   limits: Limits,
   urgent: Route?,
 ) {
-  spec allowed = arrange(source, examples, patterns, limits, urgent).bytes
-  spec without =
-    arrange(source, examples, patterns, Limits { ..limits, allowance: 0 }, urgent).bytes
-  claim if not patterns.is_empty()
-      or (urgent is not none and not is_missed(without, urgent, limits.window)) {
-    not is_worse(allowed, without, examples, patterns, urgent, limits.window)
+  spec bare = Limits { ..limits, allowance: 0 }
+  claim if arrange(source, examples, patterns, limits, urgent) returns allowed
+      and arrange(source, examples, patterns, bare, urgent) returns without
+      and (not patterns.is_empty()
+        or (urgent is not none and not is_missed(without.bytes, urgent, limits.window))) {
+    not is_worse(allowed.bytes, without.bytes, examples, patterns, urgent, limits.window)
   }
 }
 
@@ -151,10 +161,28 @@ pub fn arrange(
   spec was_missed = is_missed(source.bytes, urgent, limits.window)
   claim if not was_missed { not result.misses_urgent() }
 
-  // The file only differs from the usual one to give the urgent lookup its one request.
+  // The file only differs from the usual one to give the urgent lookup its one request, or for a
+  // better one that does so without the allowance.
   spec usual_bytes = usual_arrangement(source, examples, patterns, limits).bytes
   spec is_usually_missed = is_missed(usual_bytes, urgent, limits.window)
-  claim result.bytes == usual_bytes or (is_usually_missed and not result.misses_urgent())
+  claim if result.bytes != usual_bytes {
+    not result.misses_urgent()
+      and is_worse(usual_bytes, result.bytes, examples, patterns, urgent, limits.window)
+      and (is_usually_missed or (limits.allowance > 0 and result.bytes.size <= source.bytes.size))
+  }
+
+  // These two are behind `allowance_never_hurts`.
+  spec without = if urgent is some(route) {
+    with_urgent(source, examples, patterns, limits.without_allowance(), route).bytes
+  } else {
+    first_gain(source, examples, patterns, limits.without_allowance()).bytes
+  }
+
+  claim if limits.allowance == 0 { result.bytes == without }
+  claim if not patterns.is_empty()
+      or (urgent is not none and not is_missed(without, urgent, limits.window)) {
+    not is_worse(result.bytes, without, examples, patterns, urgent, limits.window)
+  }
 
   // Offsets only change for a gain.
   claim result.examples.after.sum() < result.examples.before.sum()
@@ -188,18 +216,38 @@ pub fn arrange(
     }
   }
 
-  usual = usual_arrangement(source, examples, patterns, limits)
-  route = urgent else return usual
-  with_urgent(usual, source, examples, patterns, limits, route)
+  route = urgent else return usual_arrangement(source, examples, patterns, limits)
+  urgent_arrangement(source, examples, patterns, limits, route)
 }
 
-// The first plan that's a gain, or else the old file.
+// The file for no urgent path. The planner only keeps copies that pay, but with patterns they can
+// also change which plan is a gain, so the file without them is tried too.
 fn usual_arrangement(
   source: File,
   examples: [Example],
   patterns: [Example],
   limits: Limits,
 ) -> Arranged {
+  claim result.is_sound(source.bytes, examples, patterns, [], limits)
+  spec alone = planner.plan(source, examples, limits).write(source).bytes
+  claim if is_gain(source.bytes, alone, examples, patterns, limits.window) {
+    result.bytes != source.bytes
+  }
+
+  spec without = first_gain(source, examples, patterns, limits.without_allowance()).bytes
+  claim if limits.allowance == 0 { result.bytes == without }
+  claim if not patterns.is_empty() {
+    not is_worse(result.bytes, without, examples, patterns, none, limits.window)
+  }
+
+  allowed = first_gain(source, examples, patterns, limits)
+  if limits.allowance == 0 or patterns.is_empty() { return allowed }
+
+  better_of(allowed, first_gain(source, examples, patterns, limits.without_allowance()))
+}
+
+// The first plan that's a gain, or else the old file.
+fn first_gain(source: File, examples: [Example], patterns: [Example], limits: Limits) -> Arranged {
   claim result.is_sound(source.bytes, examples, patterns, [], limits)
   spec alone = planner.plan(source, examples, limits).write(source).bytes
   claim if is_gain(source.bytes, alone, examples, patterns, limits.window) {
@@ -216,22 +264,52 @@ fn usual_arrangement(
   carry_out(planner.plan(source, examples, limits), source, examples, patterns, [], limits)
 }
 
-// A file that answers the route in one request, or the usual one if none is found.
-fn with_urgent(
-  take usual: Arranged,
+// The file for an urgent path. Copies can change which plan answers it, so the file without them is
+// tried too.
+fn urgent_arrangement(
   source: File,
   examples: [Example],
   patterns: [Example],
   limits: Limits,
   route: Route,
 ) -> Arranged {
-  proved require usual.is_sound(source.bytes, examples, patterns, [], limits)
+  claim result.is_sound(source.bytes, examples, patterns, reader_of(route), limits)
+  claim result.misses_urgent() == is_missed(result.bytes, route, limits.window)
+  spec first = with_urgent(source, examples, patterns, limits, route).bytes
+  spec second = with_urgent(source, examples, patterns, limits.without_allowance(), route).bytes
+  claim result.bytes
+    == if not is_missed(second, route, limits.window)
+        and is_worse(first, second, examples, patterns, route, limits.window) {
+          second
+        } else {
+          first
+        }
+
+  allowed = with_urgent(source, examples, patterns, limits, route)
+  if limits.allowance == 0 { return allowed }
+
+  // If this misses, it's the usual file for no allowance, and `allowed` is no worse than that.
+  without = with_urgent(source, examples, patterns, limits.without_allowance(), route)
+  proof fits_any_allowance(source.bytes, without.bytes, without.copies, limits)
+  if without.misses_urgent() { allowed } else { better_of(allowed, without) }
+}
+
+// A file that answers the route in one request, or the usual one if none is found.
+fn with_urgent(
+  source: File,
+  examples: [Example],
+  patterns: [Example],
+  limits: Limits,
+  route: Route,
+) -> Arranged {
   claim result.is_sound(source.bytes, examples, patterns, reader_of(route), limits)
   claim result.misses_urgent() == is_missed(result.bytes, route, limits.window)
   claim if not is_missed(source.bytes, route, limits.window) { not result.misses_urgent() }
-  claim result.bytes == (old usual).bytes
-    or (is_missed((old usual).bytes, route, limits.window) and not result.misses_urgent())
+  spec usual_bytes = usual_arrangement(source, examples, patterns, limits).bytes
+  claim result.bytes == usual_bytes
+    or (is_missed(usual_bytes, route, limits.window) and not result.misses_urgent())
 
+  var usual = usual_arrangement(source, examples, patterns, limits)
   urgent: List<Example> = [Example { routes: [route] }]
   usual.urgent = compare(source.bytes, usual.bytes, urgent, limits.window)
   if not usual.misses_urgent() { return usual }

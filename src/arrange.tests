@@ -141,31 +141,53 @@ test "every rule holds with patterns too" (seed: u32) {
 
 type Choice = all_readers | examples_alone | old_bytes
 
-// Checks which file is saved, by the rule in NOTES.md.
+// Whether no group of readers needs more requests than it did, and one needs fewer.
+fn helps(before: [u8], after: [u8], groups: [[Example]], window: Window) -> Bool {
+  changes = groups.map(group => {
+    requests.for_each(after, group, window).sum() - requests.for_each(before, group, window).sum()
+  })
+
+  changes.all(change => change <= 0) and changes.any(change => change < 0)
+}
+
+// The urgent lookup's miss, all the other requests, and the size. Lower is better.
+fn rank_of(bytes: [u8], readers: [Example], urgent: Route?, window: Window) -> (Bool, Int, Int) {
+  is_late =
+    urgent is some(route) and requests.for_each(bytes, [Example { routes: [route] }], window) != [1]
+  (is_late, requests.for_each(bytes, readers, window).sum(), bytes.size)
+}
+
+// The file that NOTES.md's rules choose with this allowance, before it's compared with none.
+fn usual_choice(
+  source: File,
+  wanted: [Example],
+  readers: [Example],
+  limits: Limits,
+) -> (Choice, List<u8>) {
+  proposals: List<(Choice, List<u8>)> = [
+    (:all_readers, planner.plan(source, wanted + readers, limits).write(source).bytes),
+    (:examples_alone, planner.plan(source, wanted, limits).write(source).bytes),
+  ]
+
+  proposals.first_where(
+    ((_, bytes)) => helps(source.bytes, bytes, [wanted, readers], limits.window)
+  ) else (:old_bytes, copy source.bytes)
+}
+
+// Checks which file is saved, by the rules in NOTES.md.
 fn check_choice(nodes: [Node], wanted: [Example], readers: [Example], limits: Limits) -> Choice {
   bytes = samples.pack(nodes)
   source = file.parse(bytes)
   outcome = arrange(source, wanted, readers, limits)
   expect outcome.is_better() == (outcome.bytes != bytes)
 
-  proposals: List<(Choice, List<u8>)> = [
-    (:all_readers, planner.plan(source, wanted + readers, limits).write(source).bytes),
-    (:examples_alone, planner.plan(source, wanted, limits).write(source).bytes),
-  ]
-  for (choice, proposed) in proposals {
-    changes = [wanted[..], readers[..]].map(group => {
-      requests.for_each(proposed, group, limits.window).sum()
-        - requests.for_each(bytes, group, limits.window).sum()
-    })
+  (choice, expected) = [limits, Limits { ..limits, allowance: 0 }]
+      .map(tried => usual_choice(source, wanted, readers, tried))
+      .min_by(((_, saved)) => rank_of(saved, wanted + readers, none, limits.window))
+    else panic("there are two")
 
-    if changes.all(change => change <= 0) and changes.any(change => change < 0) {
-      expect outcome.bytes == proposed
-      return choice
-    }
-  }
-
-  expect outcome.bytes == bytes
-  :old_bytes
+  expect outcome.bytes == expected
+  choice
 }
 
 test "the first plan that lowers a total and raises neither is saved" (seed: u32) {
@@ -198,6 +220,35 @@ test "neither total rises by one request, however many the other would save" {
 
 type Answer = as_usual | with_everyone | with_examples | moved_alone | kept_old | missed
 
+// The file that NOTES.md's rules choose with this allowance, before it's compared with none.
+fn urgent_choice(
+  source: File,
+  wanted: [Example],
+  readers: [Example],
+  limits: Limits,
+  route: Route,
+) -> (Answer, List<u8>) {
+  urgent: List<Example> = [Example { routes: [route] }]
+  usual = arrange(source, wanted, readers, limits).bytes
+  if requests.for_each(usual, urgent, limits.window) == [1] { return (:as_usual, usual) }
+
+  plans: List<(Answer, List<Example>)> = [
+    (:with_everyone, wanted + readers),
+    (:with_examples, wanted),
+    (:moved_alone, []),
+  ]
+  for (answer, planned) in plans {
+    proposed = planner.plan(source, planned, limits, route).write(source).bytes
+    if requests.for_each(proposed, urgent, limits.window) != [1] { continue }
+    if helps(source.bytes, proposed, [wanted, readers, urgent], limits.window) {
+      return (answer, proposed)
+    }
+  }
+
+  was_answered = requests.for_each(source.bytes, urgent, limits.window) == [1]
+  if was_answered { (:kept_old, copy source.bytes) } else { (:missed, usual) }
+}
+
 // Checks which file is saved for an urgent path, by the rules in NOTES.md.
 fn check_urgent(job: samples.Job, readers: [Example], route: Route) -> Answer {
   samples.Job { nodes, examples: wanted, limits } = job
@@ -210,33 +261,13 @@ fn check_urgent(job: samples.Job, readers: [Example], route: Route) -> Answer {
   expect outcome.urgent == Counts { before, after } and outcome.misses_urgent() == (after != [1])
   expect outcome.is_better() == (outcome.bytes != bytes)
 
-  usual = arrange(source, wanted, readers, limits).bytes
-  if requests.for_each(usual, urgent, limits.window) == [1] {
-    expect outcome.bytes == usual
-    return :as_usual
-  }
+  (answer, expected) = [limits, Limits { ..limits, allowance: 0 }]
+      .map(tried => urgent_choice(source, wanted, readers, tried, route))
+      .min_by(((_, saved)) => rank_of(saved, wanted + readers, route, limits.window))
+    else panic("there are two")
 
-  plans: List<(Answer, List<Example>)> = [
-    (:with_everyone, wanted + readers),
-    (:with_examples, wanted),
-    (:moved_alone, []),
-  ]
-  for (answer, planned) in plans {
-    proposed = planner.plan(source, planned, limits, route).write(source).bytes
-    changes = [wanted[..], readers[..], urgent[..]].map(group => {
-      requests.for_each(proposed, group, limits.window).sum()
-        - requests.for_each(bytes, group, limits.window).sum()
-    })
-
-    if requests.for_each(proposed, urgent, limits.window) != [1] { continue }
-    if changes.all(change => change <= 0) and changes.any(change => change < 0) {
-      expect outcome.bytes == proposed
-      return answer
-    }
-  }
-
-  expect outcome.bytes == if before == [1] { bytes } else { usual }
-  if before == [1] { :kept_old } else { :missed }
+  expect outcome.bytes == expected
+  answer
 }
 
 test "every rule holds with an urgent path, and the first file that serves it is saved" (
@@ -292,13 +323,6 @@ test "the urgent path gets a plan for fewer readers if the others would raise a 
 
   job = samples.Job { nodes, examples: examples.parse(lines), limits }
   expect check_urgent(job, examples.parse(patterns), samples.route([3])) == answer
-}
-
-// The urgent lookup's miss, all the other requests, and the size. Lower is better.
-fn rank_of(bytes: [u8], readers: [Example], urgent: Route?, window: Window) -> (Bool, Int, Int) {
-  is_late =
-    urgent is some(route) and requests.for_each(bytes, [Example { routes: [route] }], window) != [1]
-  (is_late, requests.for_each(bytes, readers, window).sum(), bytes.size)
 }
 
 test "an allowance never gives a worse file than none, whatever else is given" (seed: u32) {

@@ -19,6 +19,8 @@ pub data Limits {
   copy_limit: Size,  // the size of the largest record that may be copied
 }
 
+pub fn Limits.without_allowance(self) -> Limits { Limits { ..self, allowance: 0 } }
+
 // How full to make the groups, in eighths of the window. Smaller ones leave room for copies, and
 // give more freedom to merge them. Which is best depends on the file, so each is tried.
 const fillings = [8, 7, 6, 4, 2]

@@ -57,3 +57,9 @@ proof fn unchanged_keeps_rules(source: File, limits: Limits) {
 
   rules.unchanged_is_allowed(source, limits.allowance, limits.copy_limit)
 }
+
+proof fn fits_any_allowance(before: [u8], after: [u8], copies: Int, limits: Limits) {
+  require before.size <= Size.max_items(), after.size <= Size.max_items()
+  require keeps_rules(before, after, copies, limits.without_allowance())
+  claim keeps_rules(before, after, copies, limits)
+}
