@@ -340,3 +340,47 @@ test "an allowance never gives a worse file than none, whatever else is given" (
 
   expect ranks[0] <= ranks[1]
 }
+
+// The first request has room for the root and either /0, which it has now, or /1. A chain at /2 is
+// stored backward, and would fit in one more. /3 is last, and small enough to join the root too.
+fn crowded_file() -> List<u8> {
+  large = Node { padding: 200 }
+  chain = List.filled_by(9, n => Node { links: if n == 0 { [] } else { [n + 2] } })
+  samples.pack([Node { links: [1, 2, 11, 12] }, large, large] + chain + [Node {}])
+}
+
+test "a lone reader keeps its place, and a crowd of any size still gains" (seed: u32) {
+  var rng = random.new(seed)
+  size = 2 + rng.below(1 << rng.below(11))
+  lone = examples.parse("/0")
+  crowd = examples.parse(("/1\n/2" + "/0".repeat(8) + "\n").repeat(size))
+  (wanted, patterns) = each((lone[..], crowd[..]), (crowd[..], lone[..]))
+  urgent: Route? = if each(false, true) { samples.route([3]) } else { none }
+  limits = Limits { window: 335, allowance: each(0, 1000), copy_limit: 1000 }
+
+  bytes = crowded_file()
+  outcome = arrange(file.parse(bytes), wanted, patterns, limits, urgent)
+  expect requests.for_each(outcome.bytes, lone, limits.window) == [1]
+  expect requests.for_each(outcome.bytes, crowd[..2], limits.window) == [2, 2]
+  expect not outcome.misses_urgent()
+}
+
+test "on random files, repeating an example 5,000 times finds no gain that's missed without it" {
+  var gains = 0
+  for seed in 0..60 {
+    (job, patterns) = random_job_with_patterns(u32(seed))
+    lone = job.examples.first_items(1)
+
+    // A file that suits the example already is the hardest to improve without slowing it.
+    bytes = samples.pack(job.nodes)
+    suited = arrange(file.parse(bytes), lone, [], job.limits).bytes
+    source = file.parse(suited)
+    repeated = List.filled(5000, copy lone).flat_map(each => each)
+    if arrange(source, repeated, patterns, job.limits).is_better() {
+      expect arrange(source, lone, patterns, job.limits).is_better()
+      gains += 1
+    }
+  }
+
+  expect gains >= 20
+}
