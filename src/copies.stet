@@ -45,7 +45,7 @@ fn has_room(paged: Paging, traffic: Traffic, placements: [Placement], window: In
 // from. The best wishes are first, and each one's placements are in order of their pages.
 fn wishes(paged: Paging, traffic: Traffic, is_candidate: [Bool]) -> List<Wish> {
   var counts = Map<List<Placement>, Int>(), reads = List<(Size, Placement)>()
-  for example in traffic.examples {
+  for reader, example in traffic.examples {
     reads.clear()
     for walk in example {
       var here = root_page, came_from = root_page
@@ -60,7 +60,7 @@ fn wishes(paged: Paging, traffic: Traffic, is_candidate: [Bool]) -> List<Wish> {
     reads.dedup()
     for on_page in reads.chunks_by(((page, _)) => page) {
       if on_page.all(((_, each)) => is_candidate[each.node]) {
-        counts.increment(on_page.map(((_, each)) => each))
+        counts.get_or_insert(on_page.map(((_, each)) => each), 0) += traffic.weights[reader]
       }
     }
   }

@@ -49,6 +49,7 @@ data Succession { from: Size, to: Size, readers: Int }
 fn Paging.successions(self, traffic: Traffic) -> List<Succession> {
   var counts = Map<(Size, Size), Int>(), last_reader = List<Size?>.filled(@pages.size, none)
   for reader, example in traffic.examples {
+    weight = traffic.weights[reader]
     last_reader[root_page] = reader
     var last_fetched = root_page
     for walk in example {
@@ -57,8 +58,8 @@ fn Paging.successions(self, traffic: Traffic) -> List<Succession> {
         next = @target(here, node)
         if last_reader[next] != reader {
           last_reader[next] = reader
-          counts.increment((last_fetched, next))
-          if here != last_fetched { counts.increment((here, next)) }
+          counts.get_or_insert((last_fetched, next), 0) += weight
+          if here != last_fetched { counts.get_or_insert((here, next), 0) += weight }
           last_fetched = next
         }
 

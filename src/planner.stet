@@ -11,7 +11,7 @@ import ./layout { Layout, Page }
 import ./lookup { Route }
 import ./paging { Paging }
 import ./requests { Reader, Window }
-import ./traffic { Traffic }
+import ./traffic { Traffic, Weights }
 
 pub data Limits {
   window: Window,
@@ -28,8 +28,15 @@ const fillings = [8, 7, 6, 4, 2]
 data Proposal { pages: List<Page>, requests: Int, size: Size }
 
 // The records on an urgent path come straight after the header.
-pub fn plan(source: File, examples: [Example], limits: Limits, urgent: Route? = none) -> Layout {
-  read = Traffic(source, examples, urgent)
+pub fn plan(
+  source: File,
+  examples: [Example],
+  limits: Limits,
+  urgent: Route? = none,
+  patterns: [Example] = [],
+  weights: Weights = Weights {},
+) -> Layout {
+  read = Traffic(source, examples, urgent, patterns, weights)
   tree = read.dominator_tree()
   is_candidate = candidates(source, read, limits)
   proposals = parallel.map(fillings, eighths => {
@@ -83,10 +90,11 @@ fn finish(source: File, read: Traffic, paged: Paging, window: Window) -> Proposa
   Proposal { pages, requests: predicted_requests(read, laid_out, window), size: laid_out.size }
 }
 
-// Counts the requests without writing the file.
+// Counts the requests, by their readers' weights, without writing the file.
 fn predicted_requests(read: Traffic, laid_out: Layout, window: Window) -> Int {
   start = laid_out.original(read.ids[traffic.root])
-  read.examples.sum(example => {
+  var total = 0
+  for number, example in read.examples {
     var reader = Reader(window)
     reader.read_record(start.offset, read.sizes[traffic.root])
     for walk in example {
@@ -97,6 +105,8 @@ fn predicted_requests(read: Traffic, laid_out: Layout, window: Window) -> Int {
       }
     }
 
-    reader.requests
-  })
+    total += reader.requests * read.weights[number]
+  }
+
+  total
 }

@@ -13,21 +13,36 @@ pub const root: Node = 0
 // The nodes that one path passes, after the root.
 pub type Walk = List<Node>
 
+// How many times each example counts, and each of the patterns' readers.
+pub data Weights { examples: Size = 1, patterns: Size = 1 }
+
 pub data Traffic {
   examples: List<List<Walk>>,
-  pinned: List<Node>,  // what the first request has to bring: the root, and any urgent path
+  weights: List<Size>,  // by example
+  pinned: List<Node>,   // what the first request has to bring: the root, and any urgent path
   // The rest are by node.
   ids: List<Id>,
   sizes: List<Size>,
-  readers: List<Size>,  // how many examples read it
+  readers: List<Size>,  // how many examples read it, by their weights
 }
 
-// An urgent lookup becomes the first example.
-pub fn Traffic.new(source: File, examples: [Example], urgent: Route? = none) -> Traffic {
-  var walks = parallel.map(examples, example => example.routes.map(route => passed(source, route)))
-  if urgent is some(route) { walks.insert(0, [passed(source, route)]) }
+// An urgent lookup becomes the first example, and the patterns' readers the last ones.
+pub fn Traffic.new(
+  source: File,
+  examples: [Example],
+  urgent: Route? = none,
+  patterns: [Example] = [],
+  weighting: Weights = Weights {},
+) -> Traffic {
+  var walks = walks_of(source, examples), weights = List.filled(examples.size, weighting.examples)
+  walks.append(walks_of(source, patterns))
+  weights.grow_by(patterns.size, weighting.patterns)
+  if urgent is some(route) {
+    walks.insert(0, [passed(source, route)])
+    weights.insert(0, 1)
+  }
 
-  var ids: List<Id> = [source.root], readers: List<Size> = [walks.size]
+  var ids: List<Id> = [source.root], readers: List<Size> = [weights.sum()]
   var nodes = List<Node?>.filled(source.count(), none), last_reader: List<Size?> = [none]
   nodes[source.root] = root
   for reader, edit example in walks {
@@ -41,7 +56,7 @@ pub fn Traffic.new(source: File, examples: [Example], urgent: Route? = none) -> 
           last_reader.push(none)
         }
 
-        if node != root and last_reader[node] != reader { readers[node] += 1 }
+        if node != root and last_reader[node] != reader { readers[node] += weights[reader] }
         last_reader[node] = reader
         step = node
       }
@@ -52,12 +67,16 @@ pub fn Traffic.new(source: File, examples: [Example], urgent: Route? = none) -> 
   if urgent is not none { pinned.extend(walks[0][0]) }
 
   sizes = ids.map(id => source.size_of(id))
-  Traffic { examples: walks, pinned: pinned.keys(), ids, sizes, readers }
+  Traffic { examples: walks, weights, pinned: pinned.keys(), ids, sizes, readers }
 }
 
 // The smallest window that could answer this lookup in one request.
 pub fn window_for(source: File, route: Route) -> Int {
   file.header_size + Traffic(source, [], route).sizes.sum()
+}
+
+fn walks_of(source: File, examples: [Example]) -> List<List<Walk>> {
+  parallel.map(examples, example => example.routes.map(route => passed(source, route)))
 }
 
 fn passed(source: File, route: Route) -> List<Id> {
