@@ -37,18 +37,21 @@ Rules 1 to 6 and 10 hold with patterns or without, and with an urgent path or wi
 - A lookup that's unlike any of the examples or patterns may get slower.
 - A new arrangement is saved only if neither total rises, and one falls or the urgent lookup comes
   down to one request. "No better arrangement" appears just when the file is unchanged.
-- The usual file, which is saved without `--urgent`, is from the plan for all the readers, or else the
-  one for the examples alone. If both fail that test, it's the old bytes.
-- With `--urgent`, the usual file is saved if it answers the path in one request. Otherwise three plans
-  that begin with the path's records are tried: for all the readers, for the examples alone, and with
-  the rest in their old order. The first that passes the test is saved.
+- The usual file, which is saved without `--urgent`, is from the plan that weighs all the readers alike,
+  if that passes the test. Otherwise it's the highest ranked that passes, of the plan for the examples
+  alone and the weighted plans, and the earliest on a tie. If none does, it's the old bytes.
+- A weighted plan counts the examples, or the patterns' readers, 4, 16, 64 and so on up to 16,777,216
+  times. If the first plan raised just one total, only its readers are weighted.
+- With `--urgent`, the usual file is saved if it answers the path in one request. Otherwise the choice is
+  made again among plans that begin with the path's records. One more then follows the plan for the
+  examples alone, which has all the rest in their old order.
 - If none passes and the path took one request already, the old bytes are saved, even if the usual file
   would have helped the others. Otherwise the usual file is, in which the path may be slower than it was.
 - Only those plans are tried, so the old bytes may be kept, or the urgent lookup left at more than one
   request, though some other order would pass.
 - The urgent reader counts only in the report's "Urgent" line. A record that its path passes twice
   needs room in the window once.
-- In the plan, a pattern's reader weighs as much as an example, and a repeated line counts again.
+- In the first plan, a pattern's reader weighs as much as an example, and a repeated line counts again.
 - `--patterns` always brings the report's "Patterns" line, even if they stand for no readers.
 - A blank's word is case-sensitive. A range on a later use of it is refused, even the same range.
 - Toward the 5,000,000 names, a word's first use tries every link of the record that it has reached,

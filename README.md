@@ -59,7 +59,9 @@ The report's table and its "Examples" line still cover the examples alone, and i
 
     Patterns: 51,300 readers, 221,064 requests before and 164,859 after, 299 slower.
 
-The two totals are judged apart. A new arrangement is saved only if neither rises and one falls.
+The two totals are judged apart. A new arrangement is saved only if neither rises and one falls. If
+the plan for all the readers would raise one, more plans are tried that give its readers more weight.
+So there's no need to repeat a short log to keep it from being crowded out.
 
 One lookup may be rare, and still be what someone waits on. Name it, and it takes a single request:
 
@@ -165,7 +167,7 @@ A plan that loses or alters a record, or breaks the rules on copies, would be a 
 program with nothing written. That this doesn't happen is only tested.
 
 These rules don't promise a gain. A better order can be missed, and so can a single request for an
-urgent path that fits in the window (REVIEWS.md has cases). This much is proved: if planning for the
+urgent path that fits in the window. This much is proved: if planning for the
 examples alone would lower one total and raise neither, you don't get the old bytes back, unless
 that's to keep an urgent lookup at one request.
 
@@ -210,4 +212,4 @@ src/planner.stet runs these steps for a few group sizes, and keeps the best resu
 4. src/copies.stet spends the allowance where it saves the most requests for each byte.
 
 src/layout.stet writes the result, and src/audit.stet checks it without trusting any of them.
-src/arrange.stet has the main claims, and src/proofs/ has the lemmas behind them.
+src/arrange.stet chooses between plans and has the main claims, and src/proofs/ has their lemmas.

@@ -9,7 +9,7 @@ import ./planner { Limits }
 import ./reading
 import ./requests { Window }
 import ./rules
-import ./traffic
+import ./traffic { Weights }
 
 part proofs/arrange
 
@@ -34,6 +34,25 @@ pub fn Arranged.is_better(self) -> Bool {
   (for_examples, for_patterns) = (@examples.saving(), @patterns.saving())
   is_hurried = @urgent.before.sum() > 1 and not @misses_urgent()
   for_examples >= 0 and for_patterns >= 0 and (for_examples > 0 or for_patterns > 0 or is_hurried)
+}
+
+// Whether a plan's file may be saved.
+fn Arranged.passes(self) -> Bool { @is_better() and not @misses_urgent() }
+
+// What to try when this, the plan that weighs all the readers alike, doesn't pass. If just one
+// total rose, only its readers get more weight. At the most, one of them outweighs 16 million
+// others.
+fn Arranged.other_weights(self) -> List<Weights> {
+  var found = List<Weights>()
+  if @examples.before.is_empty() or @patterns.before.is_empty() { return found }
+
+  (examples_rose, patterns_rose) = (@examples.saving() < 0, @patterns.saving() < 0)
+  for step in 1..=12 {
+    if examples_rose or not patterns_rose { found.push(Weights { examples: 4.pow(step) }) }
+    if patterns_rose or not examples_rose { found.push(Weights { patterns: 4.pow(step) }) }
+  }
+
+  found
 }
 
 // Lower is better.
@@ -175,7 +194,7 @@ pub fn arrange(
   spec without = if urgent is some(route) {
     with_urgent(source, examples, patterns, limits.without_allowance(), route).bytes
   } else {
-    first_gain(source, examples, patterns, limits.without_allowance()).bytes
+    search(source, examples, patterns, limits.without_allowance()).bytes
   }
 
   claim if limits.allowance == 0 { result.bytes == without }
@@ -234,34 +253,16 @@ fn usual_arrangement(
     result.bytes != source.bytes
   }
 
-  spec without = first_gain(source, examples, patterns, limits.without_allowance()).bytes
+  spec without = search(source, examples, patterns, limits.without_allowance()).bytes
   claim if limits.allowance == 0 { result.bytes == without }
   claim if not patterns.is_empty() {
     not is_worse(result.bytes, without, examples, patterns, none, limits.window)
   }
 
-  allowed = first_gain(source, examples, patterns, limits)
+  allowed = search(source, examples, patterns, limits)
   if limits.allowance == 0 or patterns.is_empty() { return allowed }
 
-  better_of(allowed, first_gain(source, examples, patterns, limits.without_allowance()))
-}
-
-// The first plan that's a gain, or else the old file.
-fn first_gain(source: File, examples: [Example], patterns: [Example], limits: Limits) -> Arranged {
-  claim result.is_sound(source.bytes, examples, patterns, [], limits)
-  spec alone = planner.plan(source, examples, limits).write(source).bytes
-  claim if is_gain(source.bytes, alone, examples, patterns, limits.window) {
-    result.bytes != source.bytes
-  }
-
-  // A plan for all the readers may trade one total for the other, where the examples' own doesn't.
-  if not patterns.is_empty() {
-    together = planner.plan(source, examples + patterns, limits)
-    arranged = carry_out(together, source, examples, patterns, [], limits)
-    if arranged.is_better() { return arranged }
-  }
-
-  carry_out(planner.plan(source, examples, limits), source, examples, patterns, [], limits)
+  better_of(allowed, search(source, examples, patterns, limits.without_allowance()))
 }
 
 // The file for an urgent path. Copies can change which plan answers it, so the file without them is
@@ -310,18 +311,12 @@ fn with_urgent(
     or (is_missed(usual_bytes, route, limits.window) and not result.misses_urgent())
 
   var usual = usual_arrangement(source, examples, patterns, limits)
-  urgent: List<Example> = [Example { routes: [route] }]
-  usual.urgent = compare(source.bytes, usual.bytes, urgent, limits.window)
+  usual.urgent = compare(source.bytes, usual.bytes, urgent_readers(route), limits.window)
   if not usual.misses_urgent() { return usual }
 
-  // Plan for all the readers, then the examples alone, then nobody else, which keeps the old order.
   if traffic.window_for(source, route) <= limits.window {
-    readers = examples + patterns
-    for count in Set.of([readers.size, examples.size, 0]) {
-      plan = planner.plan(source, readers[..count], limits, route)
-      arranged = carry_out(plan, source, examples, patterns, urgent, limits)
-      if arranged.is_better() and not arranged.misses_urgent() { return arranged }
-    }
+    pinned = search(source, examples, patterns, limits, route)
+    if pinned.passes() { return pinned }
   }
 
   // The others' gain isn't worth losing an urgent lookup that took one request already.
@@ -331,16 +326,91 @@ fn with_urgent(
   usual.undone(source)
 }
 
-// Writes and checks the planned file. Returns the old one if that's no better.
+// The plan that weighs all the readers alike if it passes, or else the best other one that does, or
+// else the old file.
+fn search(
+  source: File,
+  examples: [Example],
+  patterns: [Example],
+  limits: Limits,
+  route: Route? = none,
+) -> Arranged {
+  claim result.is_sound(source.bytes, examples, patterns, reader_of(route), limits)
+  spec alone = planner.plan(source, examples, limits).write(source).bytes
+  spec is_gain_alone =
+    route is none and is_gain(source.bytes, alone, examples, patterns, limits.window)
+  claim if is_gain_alone { result.bytes != source.bytes }
+
+  together = planner.plan(source, examples, limits, route, patterns)
+  even = carry_out(together, source, examples, patterns, route, limits)
+  if even.passes() { return even }
+  prove if patterns.is_empty() { identical(patterns, []) }
+  prove if patterns.is_empty() and route is none {
+    identical(together, planner.plan(source, examples, limits))
+  }
+
+  prove if patterns.is_empty() and route is none { even.bytes == alone }
+  prove if patterns.is_empty() { not is_gain_alone }
+
+  proof unchanged_keeps_rules(source, limits)
+  var best = even.undone(source)
+
+  // Plan for the examples alone, and for nobody but the urgent reader. The records that are left
+  // out keep their old order, which may suit the other readers.
+  if not patterns.is_empty() {
+    plan = planner.plan(source, examples, limits, route)
+    best = improved(best, plan, source, examples, patterns, route, limits)
+  }
+
+  if route is not none and not examples.is_empty() {
+    plan = planner.plan(source, [], limits, route)
+    best = improved(best, plan, source, examples, patterns, route, limits)
+  }
+
+  for weights in even.other_weights() {
+    invariant best.is_sound(source.bytes, examples, patterns, reader_of(route), limits)
+    invariant if is_gain_alone { best.bytes != source.bytes }
+
+    plan = planner.plan(source, examples, limits, route, patterns, weights)
+    best = improved(best, plan, source, examples, patterns, route, limits)
+  }
+
+  best
+}
+
+// The plan's file if it passes and ranks above the best so far, or else that one.
+fn improved(
+  take best: Arranged,
+  plan: Layout,
+  source: File,
+  examples: [Example],
+  patterns: [Example],
+  route: Route?,
+  limits: Limits,
+) -> Arranged {
+  proved require best.is_sound(source.bytes, examples, patterns, reader_of(route), limits)
+  claim result.is_sound(source.bytes, examples, patterns, reader_of(route), limits)
+  claim if (old best).bytes != source.bytes { result.bytes != source.bytes }
+  spec planned = plan.write(source).bytes
+  claim if route is none and is_gain(source.bytes, planned, examples, patterns, limits.window) {
+    result.bytes != source.bytes
+  }
+
+  tried = carry_out(plan, source, examples, patterns, route, limits)
+  if tried.passes() { better_of(best, tried) } else { best }
+}
+
+// Writes and checks the planned file, and counts its requests.
 fn carry_out(
   plan: Layout,
   source: File,
   examples: [Example],
   patterns: [Example],
-  urgent: [Example],
+  route: Route?,
   limits: Limits,
 ) -> Arranged {
-  claim result.is_sound(source.bytes, examples, patterns, urgent, limits)
+  claim result.is_measured(source.bytes, examples, patterns, reader_of(route), limits)
+  claim result.bytes == plan.write(source).bytes
 
   written = plan.write(source)
   if written.bytes.size > source.bytes.size + limits.allowance {
@@ -357,18 +427,17 @@ fn carry_out(
   proof rules.looks_the_same(
     source.bytes, written.bytes, written.origins, limits.allowance, limits.copy_limit,
   )
-  arranged = Arranged {
+  Arranged {
     copies: rewritten.count() - source.count(),
     examples: compare(source.bytes, rewritten.bytes, examples, limits.window),
     patterns: compare(source.bytes, rewritten.bytes, patterns, limits.window),
-    urgent: compare(source.bytes, rewritten.bytes, urgent, limits.window),
+    urgent: compare(source.bytes, rewritten.bytes, urgent_readers(route), limits.window),
     bytes: take written.bytes,
   }
+}
 
-  if arranged.is_better() { return arranged }
-
-  proof unchanged_keeps_rules(source, limits)
-  arranged.undone(source)
+fn urgent_readers(urgent: Route?) -> List<Example> {
+  if urgent is some(route) { [Example { routes: [route] }] } else { [] }
 }
 
 fn compare(before: [u8], after: [u8], readers: [Example], window: Window) -> Counts {

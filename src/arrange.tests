@@ -139,7 +139,7 @@ test "every rule holds with patterns too" (seed: u32) {
   _ = check_rules(job.nodes, job.examples, job.limits, readers)
 }
 
-type Choice = all_readers | examples_alone | old_bytes
+type Choice = all_readers | examples_alone | urgent_alone | weighted | old_bytes
 
 // Whether no group of readers needs more requests than it did, and one needs fewer.
 fn helps(before: [u8], after: [u8], groups: [[Example]], window: Window) -> Bool {
@@ -157,21 +157,47 @@ fn rank_of(bytes: [u8], readers: [Example], urgent: Route?, window: Window) -> (
   (is_late, requests.for_each(bytes, readers, window).sum(), bytes.size)
 }
 
-// The file that NOTES.md's rules choose with this allowance, before it's compared with none.
-fn usual_choice(
+// The plan that NOTES.md's rules choose with this allowance, before it's compared with none.
+fn choose(
   source: File,
   wanted: [Example],
   readers: [Example],
   limits: Limits,
+  route: Route? = none,
 ) -> (Choice, List<u8>) {
-  proposals: List<(Choice, List<u8>)> = [
-    (:all_readers, planner.plan(source, wanted + readers, limits).write(source).bytes),
-    (:examples_alone, planner.plan(source, wanted, limits).write(source).bytes),
-  ]
+  window = limits.window
+  even = planner.plan(source, wanted + readers, limits, route).write(source).bytes
+  var proposals: List<(Choice, List<u8>)> = [(:all_readers, even)]
+  proposals.push((:examples_alone, planner.plan(source, wanted, limits, route).write(source).bytes))
+  if route is not none {
+    proposals.push((:urgent_alone, planner.plan(source, [], limits, route).write(source).bytes))
+  }
 
-  proposals.first_where(
-    ((_, bytes)) => helps(source.bytes, bytes, [wanted, readers], limits.window)
-  ) else (:old_bytes, copy source.bytes)
+  risen = [wanted, readers].map(group => {
+    requests.for_each(even, group, window).sum()
+      > requests.for_each(source.bytes, group, window).sum()
+  })
+
+  var weight = 4
+  while weight <= 16_777_216 {
+    for side, weights in [Weights { examples: weight }, Weights { patterns: weight }] {
+      if risen[1 - side] and not risen[side] { continue }
+      plan = planner.plan(source, wanted, limits, route, readers, weights)
+      proposals.push((:weighted, plan.write(source).bytes))
+    }
+
+    weight *= 4
+  }
+
+  urgent = route.map(path => Example { routes: [path] })
+  groups = [wanted, readers, if urgent is some(reader) { [reader] } else { [] }]
+  proposals.retain(((_, bytes)) => {
+    helps(source.bytes, bytes, groups, window) and not rank_of(bytes, [], route, window).0
+  })
+
+  if proposals.first() is some((:all_readers, _)) { return (:all_readers, even) }
+  proposals.min_by(((_, bytes)) => rank_of(bytes, wanted + readers, route, window))
+    else (:old_bytes, copy source.bytes)
 }
 
 // Checks which file is saved, by the rules in NOTES.md.
@@ -182,7 +208,7 @@ fn check_choice(nodes: [Node], wanted: [Example], readers: [Example], limits: Li
   expect outcome.is_better() == (outcome.bytes != bytes)
 
   (choice, expected) = [limits, Limits { ..limits, allowance: 0 }]
-      .map(tried => usual_choice(source, wanted, readers, tried))
+      .map(tried => choose(source, wanted, readers, tried))
       .min_by(((_, saved)) => rank_of(saved, wanted + readers, none, limits.window))
     else panic("there are two")
 
@@ -218,7 +244,7 @@ test "neither total rises by one request, however many the other would save" {
   expect arrange(source, [], many, limits).patterns.saving() == 1000
 }
 
-type Answer = as_usual | with_everyone | with_examples | moved_alone | kept_old | missed
+type Answer = as_usual | planned(Choice) | kept_old | missed
 
 // The file that NOTES.md's rules choose with this allowance, before it's compared with none.
 fn urgent_choice(
@@ -232,18 +258,8 @@ fn urgent_choice(
   usual = arrange(source, wanted, readers, limits).bytes
   if requests.for_each(usual, urgent, limits.window) == [1] { return (:as_usual, usual) }
 
-  plans: List<(Answer, List<Example>)> = [
-    (:with_everyone, wanted + readers),
-    (:with_examples, wanted),
-    (:moved_alone, []),
-  ]
-  for (answer, planned) in plans {
-    proposed = planner.plan(source, planned, limits, route).write(source).bytes
-    if requests.for_each(proposed, urgent, limits.window) != [1] { continue }
-    if helps(source.bytes, proposed, [wanted, readers, urgent], limits.window) {
-      return (answer, proposed)
-    }
-  }
+  (choice, proposed) = choose(source, wanted, readers, limits, route)
+  if choice != :old_bytes { return (:planned(choice), proposed) }
 
   was_answered = requests.for_each(source.bytes, urgent, limits.window) == [1]
   if was_answered { (:kept_old, copy source.bytes) } else { (:missed, usual) }
@@ -297,8 +313,8 @@ fn answer_for(urgent: Int, lines: Str, patterns: Str = "") -> Answer {
 test "one request for the urgent path outranks any gain for the others" {
   many = "/1\n".repeat(1000)
   expect answer_for(1, many) == :as_usual
-  expect answer_for(2, many) == :with_everyone
-  expect answer_for(2, "") == :with_everyone
+  expect answer_for(2, many) == :planned(:all_readers)
+  expect answer_for(2, "") == :planned(:all_readers)
   expect answer_for(0, many) == :kept_old
   expect answer_for(0, "", patterns: many) == :kept_old
 }
@@ -316,9 +332,9 @@ test "the urgent path gets a plan for fewer readers if the others would raise a 
   limits = Limits { window: 228, allowance: 0, copy_limit: 0 }
   many = "/1\n".repeat(100)
   (lines, patterns, answer) = each(
-    ("/2", many[..], Answer.with_everyone),
-    ("/0\n/2", many[..], Answer.with_examples),
-    (many[..], "/0", Answer.moved_alone),
+    ("/2", many[..], Answer.planned(:all_readers)),
+    ("/0\n/2", many[..], Answer.planned(:examples_alone)),
+    (many[..], "/0", Answer.planned(:urgent_alone)),
   )
 
   job = samples.Job { nodes, examples: examples.parse(lines), limits }
@@ -343,10 +359,10 @@ test "an allowance never gives a worse file than none, whatever else is given" (
 
 // The first request has room for the root and either /0, which it has now, or /1. A chain at /2 is
 // stored backward, and would fit in one more. /3 is last, and small enough to join the root too.
-fn crowded_file() -> List<u8> {
+fn crowded_nodes() -> List<Node> {
   large = Node { padding: 200 }
   chain = List.filled_by(9, n => Node { links: if n == 0 { [] } else { [n + 2] } })
-  samples.pack([Node { links: [1, 2, 11, 12] }, large, large] + chain + [Node {}])
+  [Node { links: [1, 2, 11, 12] }, large, large] + chain + [Node {}]
 }
 
 test "a lone reader keeps its place, and a crowd of any size still gains" (seed: u32) {
@@ -358,11 +374,26 @@ test "a lone reader keeps its place, and a crowd of any size still gains" (seed:
   urgent: Route? = if each(false, true) { samples.route([3]) } else { none }
   limits = Limits { window: 335, allowance: each(0, 1000), copy_limit: 1000 }
 
-  bytes = crowded_file()
+  bytes = samples.pack(crowded_nodes())
   outcome = arrange(file.parse(bytes), wanted, patterns, limits, urgent)
   expect requests.for_each(outcome.bytes, lone, limits.window) == [1]
   expect requests.for_each(outcome.bytes, crowd[..2], limits.window) == [2, 2]
   expect not outcome.misses_urgent()
+}
+
+test "it's a weighted plan that does that, and every rule holds of it" {
+  lone = examples.parse("/0")
+  crowd = examples.parse(("/1\n/2" + "/0".repeat(8) + "\n").repeat(20))
+  job = samples.Job {
+    nodes: crowded_nodes(),
+    examples: lone,
+    limits: Limits { window: 335, allowance: 1000, copy_limit: 1000 },
+  }
+
+  expect check_choice(job.nodes, lone, crowd, job.limits) == :weighted
+  expect check_choice(job.nodes, crowd, lone, job.limits) == :weighted
+  expect check_urgent(job, crowd, samples.route([3])) == :planned(:weighted)
+  _ = check_rules(job.nodes, lone, job.limits, crowd)
 }
 
 test "on random files, repeating an example 5,000 times finds no gain that's missed without it" {
@@ -376,7 +407,8 @@ test "on random files, repeating an example 5,000 times finds no gain that's mis
     suited = arrange(file.parse(bytes), lone, [], job.limits).bytes
     source = file.parse(suited)
     repeated = List.filled(5000, copy lone).flat_map(each => each)
-    if arrange(source, repeated, patterns, job.limits).is_better() {
+    tricked = planner.plan(source, repeated + patterns, job.limits).write(source).bytes
+    if helps(suited, tricked, [lone, patterns], job.limits.window) {
       expect arrange(source, lone, patterns, job.limits).is_better()
       gains += 1
     }

@@ -31,8 +31,8 @@ spec fn Counts.compares(self, before: [u8], after: [u8], readers: [Example], win
     and @after.sum() == reading.total(after, readers, window)
 }
 
-// It keeps the rules, has the right counts, and is either better than the old file or the same.
-spec fn Arranged.is_sound(
+// It keeps the rules, and has the right counts.
+spec fn Arranged.is_measured(
   self,
   before: [u8],
   examples: [Example],
@@ -44,6 +44,18 @@ spec fn Arranged.is_sound(
     and @examples.compares(before, @bytes, examples, limits.window)
     and @patterns.compares(before, @bytes, patterns, limits.window)
     and @urgent.compares(before, @bytes, urgent, limits.window)
+}
+
+// It's also either better than the old file or the same.
+spec fn Arranged.is_sound(
+  self,
+  before: [u8],
+  examples: [Example],
+  patterns: [Example],
+  urgent: [Example],
+  limits: Limits,
+) -> Bool {
+  @is_measured(before, examples, patterns, urgent, limits)
     and (@bytes == before
       or (@examples.after.sum() <= @examples.before.sum()
         and @patterns.after.sum() <= @patterns.before.sum()
