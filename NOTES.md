@@ -1,7 +1,8 @@
 # Notes
 
 ## Open questions
-None.
+- **Should the limit on the patterns' readers count their names' bytes too?** It counts names alone, as
+  the ticket says. Each reader holds its own names, so 100,000,000 of 200 bytes would take some 27 GB.
 
 ## Rules that must always hold
 1. Every lookup returns exactly the same value from the new file, whether or not it was among the
@@ -43,8 +44,8 @@ Rules 1 to 6 and 10 hold with patterns or without, and with an urgent path or wi
 - A weighted plan counts the examples, or the patterns' readers, 4, 16, 64 and so on up to 16,777,216
   times. If the first plan raised just one total, only its readers are weighted.
 - With `--urgent`, the usual file is saved if it answers the path in one request. Otherwise the choice is
-  made again among plans that begin with the path's records. One more then follows the plan for the
-  examples alone, which has all the rest in their old order.
+  made again among plans that begin with the path's records. After the plan for the examples alone,
+  one more is then tried, with all the other records in their old order.
 - If none passes and the path took one request already, the old bytes are saved, even if the usual file
   would have helped the others. Otherwise the usual file is, in which the path may be slower than it was.
 - Only those plans are tried, so the old bytes may be kept, or the urgent lookup left at more than one

@@ -94,9 +94,14 @@ are powers of 1,024. The exit code is 1 if `get` finds nothing, 2 for a bad opti
 the output can't be written.
 
 Both files are held in memory. On four cores, a 1 GB file with a million examples took 18 s and 2.7
-GB. One of 11 million tiny records took about the same. The patterns' readers are held too. Five
-million, on a file of as many records, took 78 s and 11 GB to arrange for, and 10 s and 2 GB to
-expand. An urgent path usually takes a second plan, so the 1 GB file then took 36 s and 4 GB.
+GB. One of 11 million tiny records took about the same. An urgent path and an allowance together
+take more plans, so the 1 GB file then took 55 s and 5 GB.
+
+The patterns' readers are held too. Near the limit of 100,000,000 names, the demo with 4.8 million
+readers and 96 million names took 64 s and 7.6 GB to arrange with an allowance, and 15 s and 5.2 GB
+to expand. With mostly one name to a path, arranging took 11.3 GB. Those names are short, and **the
+limit doesn't count their bytes,** so names of 200 bytes take 2.7 GB for every 10 million. If the first
+plan would raise a total, up to 26 more are tried, and the demo then took 4 minutes with no allowance.
 
 ## Its inputs
 
