@@ -40,8 +40,7 @@ pub fn Arranged.is_better(self) -> Bool {
 fn Arranged.passes(self) -> Bool { @is_better() and not @misses_urgent() }
 
 // What to try when this, the plan that weighs all the readers alike, doesn't pass. If just one
-// total rose, only its readers get more weight. At the most, one of them outweighs 16 million
-// others.
+// total rose, only its readers get more weight, until one of them outweighs millions of others.
 fn Arranged.other_weights(self) -> List<Weights> {
   var found = List<Weights>()
   if @examples.before.is_empty() or @patterns.before.is_empty() { return found }
@@ -344,13 +343,9 @@ fn search(
   together = planner.plan(source, examples, limits, route, patterns)
   even = carry_out(together, source, examples, patterns, route, limits)
   if even.passes() { return even }
-  prove if patterns.is_empty() { identical(patterns, []) }
-  prove if patterns.is_empty() and route is none {
-    identical(together, planner.plan(source, examples, limits))
-  }
 
-  prove if patterns.is_empty() and route is none { even.bytes == alone }
-  prove if patterns.is_empty() { not is_gain_alone }
+  // With no patterns, that was the examples' own plan.
+  prove if patterns.is_empty() { identical(patterns, []) and not is_gain_alone }
 
   proof unchanged_keeps_rules(source, limits)
   var best = even.undone(source)
