@@ -370,9 +370,9 @@ test "a lone reader keeps its place, and a crowd of any size still gains" (seed:
   size = 2 + rng.below(1 << rng.below(11))
   lone = examples.parse("/0")
   crowd = examples.parse(("/1\n/2" + "/0".repeat(8) + "\n").repeat(size))
-  (wanted, patterns) = each((lone[..], crowd[..]), (crowd[..], lone[..]))
-  urgent: Route? = if each(false, true) { samples.route([3]) } else { none }
-  limits = Limits { window: 335, allowance: each(0, 1000), copy_limit: 1000 }
+  (wanted, patterns) = if rng.chance(0.5) { (lone[..], crowd[..]) } else { (crowd[..], lone[..]) }
+  urgent: Route? = if rng.chance(0.5) { samples.route([3]) } else { none }
+  limits = Limits { window: 335, allowance: 1000 * rng.below(2), copy_limit: 1000 }
 
   bytes = samples.pack(crowded_nodes())
   outcome = arrange(file.parse(bytes), wanted, patterns, limits, urgent)
