@@ -24,6 +24,33 @@ fn with_tool(scene: fn()) {
   scenarios.run(main, autostart: false, files: files, scene)
 }
 
+// Also packs these lines as "old".
+fn with_listing(lines: Str, scene: fn()) {
+  with_tool(() => {
+    write_file("listing", lines)
+    expect run_command("pack listing -o old") == CommandResult {}
+    scene()
+  })
+}
+
+// The table that a report begins with. Each row is given as its figures before and after: "4 2".
+fn report_table(requests: Str, mean: Str, slowest: Str, size: Str) -> Text {
+  """
+    {table_row("", "before after")}
+    {table_row("requests", requests)}
+    {table_row("per example", mean)}
+    {table_row("slowest example", slowest)}
+    {table_row("bytes in the file", size)}
+
+
+    """
+}
+
+fn table_row(label: Str, figures: Str) -> Text {
+  (before, some(after)) = figures.cut(' ') else panic("a row has two figures")
+  label.pad_end(17) + before.pad_start(8) + after.pad_start(7)
+}
+
 const missing_note = "slowlink: note: there's nothing at 1 path in the examples\n"
 
 fn refusal(exit_code: u8, message: Str) -> CommandResult {
@@ -139,17 +166,13 @@ test "the report accounts for a copy" with scenarios {
     expect growth(200, "--allowance 300") == 200
 
     // The shared record already came with the second branch, and its copy comes with the first.
-    expect run_command("arrange shared both -o new --window 3000 --allowance 300").stdout == """
-                         before  after
-      requests                5      4
-      per example          2.50   2.00
-      slowest example         3      2
-      bytes in the file   6,421  6,621
+    report =
+      report_table(requests: "5 4", mean: "2.50 2.00", slowest: "3 2", size: "6,421 6,621") + """
+        Examples: 1 faster, 0 slower, 1 the same.
+        Copies: 1, using 200 of the 300 bytes allowed.
 
-      Examples: 1 faster, 0 slower, 1 the same.
-      Copies: 1, using 200 of the 300 bytes allowed.
-
-      """
+        """
+    expect run_command("arrange shared both -o new --window 3000 --allowance 300").stdout == report
   })
 }
 
@@ -295,26 +318,20 @@ test "examples and listings mean the same, however an editor saves them" with sc
 // Packs "old", a file of two places and their days, with padding between its records.
 fn with_places(scene: fn()) {
   padding = ".".repeat(400)
-  with_tool(() => {
-    write_file(
-      "listing",
-      """
-        \{"id": "root", "links": \{"halley": "h", "sea ice": "s"}}
-        \{"id": "h", "links": \{"9": "h9", "10": "h10", "status": "st"}}
-        \{"id": "h9", "text": "-31"}
-        \{"id": "pad1", "text": "{padding}"}
-        \{"id": "s", "links": \{"010": "s10", "9": "s9", "\{x}": "s9"}}
-        \{"id": "pad2", "text": "{padding}"}
-        \{"id": "h10", "text": "-28"}
-        \{"id": "st", "text": "up", "writable": true}
-        \{"id": "pad3", "text": "{padding}"}
-        \{"id": "s9", "text": "2 m"}
-        \{"id": "s10", "text": "3 m"}
-        """,
-    )
-    expect run_command("pack listing -o old") == CommandResult {}
-    scene()
-  })
+  lines = """
+    \{"id": "root", "links": \{"halley": "h", "sea ice": "s"}}
+    \{"id": "h", "links": \{"9": "h9", "10": "h10", "status": "st"}}
+    \{"id": "h9", "text": "-31"}
+    \{"id": "pad1", "text": "{padding}"}
+    \{"id": "s", "links": \{"010": "s10", "9": "s9", "\{x}": "s9"}}
+    \{"id": "pad2", "text": "{padding}"}
+    \{"id": "h10", "text": "-28"}
+    \{"id": "st", "text": "up", "writable": true}
+    \{"id": "pad3", "text": "{padding}"}
+    \{"id": "s9", "text": "2 m"}
+    \{"id": "s10", "text": "3 m"}
+    """
+  with_listing(lines, scene)
 }
 
 test "expand prints the readers, and notes a line that stands for none" with scenarios {
@@ -361,18 +378,13 @@ test "arrange plans for the patterns' readers, and count agrees with its report"
   with_places(() => {
     write_file("log", "/halley/status\n")
     write_file("days", "/\{place}/\{day:1-31}\n")
-    report = """
-                         before  after
-      requests                2      1
-      per example          2.00   1.00
-      slowest example         2      1
-      bytes in the file   1,506  1,506
+    report =
+      report_table(requests: "2 1", mean: "2.00 1.00", slowest: "2 1", size: "1,506 1,506") + """
+        Examples: 1 faster, 0 slower, 0 the same.
+        Patterns: 4 readers, 9 requests before and 4 after, 0 slower.
+        Copies: 0, using 0 of the 0 bytes allowed.
 
-      Examples: 1 faster, 0 slower, 0 the same.
-      Patterns: 4 readers, 9 requests before and 4 after, 0 slower.
-      Copies: 0, using 0 of the 0 bytes allowed.
-
-      """
+        """
     expect run_command("arrange old log --patterns days -o new --window 400")
       == CommandResult { stdout: report }
 
@@ -387,13 +399,7 @@ test "the examples may be empty" with scenarios {
   with_places(() => {
     write_file("none", "# no log yet\n")
     write_file("days", "/\{place}/\{day:1-31}\n")
-    report = """
-                         before  after
-      requests                0      0
-      per example             -      -
-      slowest example         -      -
-      bytes in the file   1,506  1,506
-
+    report = report_table(requests: "0 0", mean: "- -", slowest: "- -", size: "1,506 1,506") + """
       Examples: 0 faster, 0 slower, 0 the same.
       Patterns: 4 readers, 9 requests before and 4 after, 0 slower.
       Copies: 0, using 0 of the 0 bytes allowed.
@@ -422,18 +428,13 @@ test "the patterns' readers can't gain at the examples' cost" with scenarios {
   with_places(() => {
     write_file("one", "/halley\n")
     write_file("ice", "/sea%20ice\n".repeat(3))
-    report = """
-                         before  after
-      requests                1      1
-      per example          1.00   1.00
-      slowest example         1      1
-      bytes in the file   1,506  1,506
+    report =
+      report_table(requests: "1 1", mean: "1.00 1.00", slowest: "1 1", size: "1,506 1,506") + """
+        Examples: 0 faster, 0 slower, 1 the same.
+        Patterns: 3 readers, 6 requests before and 6 after, 0 slower.
+        No better arrangement was found, so the new file is the same as the old.
 
-      Examples: 0 faster, 0 slower, 1 the same.
-      Patterns: 3 readers, 6 requests before and 6 after, 0 slower.
-      No better arrangement was found, so the new file is the same as the old.
-
-      """
+        """
     expect run_command("arrange old one --patterns ice -o new --window 132")
       == CommandResult { stdout: report }
     expect read_file_bytes("new") == read_file_bytes("old")
@@ -457,38 +458,29 @@ test "arrange neither replaces its patterns nor saves if they have a mistake" wi
 // Packs "old", in which the header and the records of /halley/status have 120 bytes, far apart.
 fn with_status(scene: fn()) {
   padding = ".".repeat(400)
-  with_tool(() => {
-    write_file(
-      "listing",
-      """
-        \{"id": "root", "links": \{"halley": "h", "sea ice": "s"}}
-        \{"id": "pad1", "text": "{padding}"}
-        \{"id": "h", "links": \{"status": "st"}}
-        \{"id": "pad2", "text": "{padding}"}
-        \{"id": "st", "text": "up", "writable": true}
-        \{"id": "pad3", "text": "{padding}"}
-        \{"id": "s", "text": "2 m"}
-        """,
-    )
+  lines = """
+    \{"id": "root", "links": \{"halley": "h", "sea ice": "s"}}
+    \{"id": "pad1", "text": "{padding}"}
+    \{"id": "h", "links": \{"status": "st"}}
+    \{"id": "pad2", "text": "{padding}"}
+    \{"id": "st", "text": "up", "writable": true}
+    \{"id": "pad3", "text": "{padding}"}
+    \{"id": "s", "text": "2 m"}
+    """
+  with_listing(lines, () => {
     write_file("log", "/sea%20ice\n")
     write_file("none", "# no log yet\n")
     write_file("check", "/halley/status\n")
-    expect run_command("pack listing -o old") == CommandResult {}
     scene()
   })
 }
 
 // How a report on that file begins, with no examples.
-const empty_report = """
-                     before  after
-  requests                0      0
-  per example             -      -
-  slowest example         -      -
-  bytes in the file   1,375  1,375
+const empty_report =
+  report_table(requests: "0 0", mean: "- -", slowest: "- -", size: "1,375 1,375") + """
+    Examples: 0 faster, 0 slower, 0 the same.
 
-  Examples: 0 faster, 0 slower, 0 the same.
-
-  """
+    """
 
 const no_copies = "Copies: 0, using 0 of the 0 bytes allowed.\n"
 const no_better = "No better arrangement was found, so the new file is the same as the old.\n"
@@ -496,33 +488,23 @@ const urgent_note = "slowlink: note: the urgent lookup takes more than one reque
 
 test "an urgent path comes down to one request, and is then left alone" with scenarios {
   with_status(() => {
-    report = """
-                         before  after
-      requests                2      1
-      per example          2.00   1.00
-      slowest example         2      1
-      bytes in the file   1,375  1,375
+    report =
+      report_table(requests: "2 1", mean: "2.00 1.00", slowest: "2 1", size: "1,375 1,375") + """
+        Examples: 1 faster, 0 slower, 0 the same.
+        Urgent: 3 requests before and 1 after.
 
-      Examples: 1 faster, 0 slower, 0 the same.
-      Urgent: 3 requests before and 1 after.
-
-      """
+        """
     expect run_command("arrange old log --urgent /halley/status -o new --window 200")
       == CommandResult { stdout: report + no_copies }
     expect run_command("count old check --window 200").stdout == "3 requests for 1 example\n"
     expect run_command("count new check --window 200").stdout == "1 request for 1 example\n"
 
-    second_report = """
-                         before  after
-      requests                1      1
-      per example          1.00   1.00
-      slowest example         1      1
-      bytes in the file   1,375  1,375
+    second_report =
+      report_table(requests: "1 1", mean: "1.00 1.00", slowest: "1 1", size: "1,375 1,375") + """
+        Examples: 0 faster, 0 slower, 1 the same.
+        Urgent: 1 request before and 1 after.
 
-      Examples: 0 faster, 0 slower, 1 the same.
-      Urgent: 1 request before and 1 after.
-
-      """
+        """
     expect run_command("arrange new log --urgent /halley/status -o again --window 200")
       == CommandResult { stdout: second_report + no_better }
     expect read_file_bytes("again") == read_file_bytes("new")
@@ -637,20 +619,14 @@ test "the help doesn't offer to repeat them" with scenarios {
 // Packs "old", whose readers need several requests each with a window of 100 bytes.
 fn with_loops(scene: fn()) {
   (short, long) = (".".repeat(60), ".".repeat(300))
-  with_tool(() => {
-    write_file(
-      "listing",
-      """
-        \{"id": "root", "links": \{"a": "A", "c": "C", "d": "D"}, "text": "{short}"}
-        \{"id": "A", "links": \{"a": "E", "d": "E"}, "text": "{long}"}
-        \{"id": "D", "links": \{"d": "E"}, "text": "0123456789"}
-        \{"id": "E"}
-        \{"id": "C", "links": \{"a": "root", "b": "root", "d": "root"}}
-        """,
-    )
-    expect run_command("pack listing -o old") == CommandResult {}
-    scene()
-  })
+  lines = """
+    \{"id": "root", "links": \{"a": "A", "c": "C", "d": "D"}, "text": "{short}"}
+    \{"id": "A", "links": \{"a": "E", "d": "E"}, "text": "{long}"}
+    \{"id": "D", "links": \{"d": "E"}, "text": "0123456789"}
+    \{"id": "E"}
+    \{"id": "C", "links": \{"a": "root", "b": "root", "d": "root"}}
+    """
+  with_listing(lines, scene)
 }
 
 test "a lone CR ends a line of examples or patterns, and its comment" with scenarios {
@@ -684,13 +660,7 @@ test "an allowance doesn't cost the patterns a request" with scenarios {
   with_loops(() => {
     write_file("log", "/d/d\n")
     write_file("a", "/a/a /c/a/c\n/a /a/d\n")
-    report = """
-                         before  after
-      requests                3      2
-      per example          3.00   2.00
-      slowest example         3      2
-      bytes in the file     576    576
-
+    report = report_table(requests: "3 2", mean: "3.00 2.00", slowest: "3 2", size: "576 576") + """
       Examples: 1 faster, 0 slower, 0 the same.
       Patterns: 2 readers, 8 requests before and 7 after, 0 slower.
       Copies: 0, using 0 of the 1,024 bytes allowed.
@@ -702,34 +672,24 @@ test "an allowance doesn't cost the patterns a request" with scenarios {
 }
 
 test "an allowance doesn't cost the examples a request, with an urgent path" with scenarios {
-  with_tool(() => {
-    (short, long) = (".".repeat(30), ".".repeat(60))
-    write_file(
-      "listing",
-      """
-        \{"id": "root", "links": \{"a": "A", "b": "D", "c": "H"}}
-        \{"id": "A", "links": \{"c": "D"}}
-        \{"id": "D", "links": \{"a": "G", "b": "E", "c": "F"}, "text": "{short}"}
-        \{"id": "E", "text": "{short}"}
-        \{"id": "F", "links": \{"a": "G"}}
-        \{"id": "G", "text": "{long}"}
-        \{"id": "H"}
-        """,
-    )
+  (short, long) = (".".repeat(30), ".".repeat(60))
+  lines = """
+    \{"id": "root", "links": \{"a": "A", "b": "D", "c": "H"}}
+    \{"id": "A", "links": \{"c": "D"}}
+    \{"id": "D", "links": \{"a": "G", "b": "E", "c": "F"}, "text": "{short}"}
+    \{"id": "E", "text": "{short}"}
+    \{"id": "F", "links": \{"a": "G"}}
+    \{"id": "G", "text": "{long}"}
+    \{"id": "H"}
+    """
+  with_listing(lines, () => {
     write_file("log", "/b/c/a\n/b/c/a\n/a/c/a /c\n")
-    report = """
-                         before  after
-      requests                6      4
-      per example          2.00   1.33
-      slowest example         2      2
-      bytes in the file     339    339
-
+    report = report_table(requests: "6 4", mean: "2.00 1.33", slowest: "2 2", size: "339 339") + """
       Examples: 2 faster, 0 slower, 1 the same.
       Urgent: 2 requests before and 1 after.
       Copies: 0, using 0 of the 1,024 bytes allowed.
 
       """
-    expect run_command("pack listing -o old") == CommandResult {}
     expect run_command("arrange old log --urgent /a/c/a -o new --window 290 --allowance 1K")
       == CommandResult { stdout: report }
   })
