@@ -62,6 +62,26 @@ pub fn with_status(scene: fn()) {
   })
 }
 
+// Packs "old", in which two stations share a read-only record of 19 bytes and a writable one. All
+// ten links of /ring lead back to it.
+pub fn with_stations(scene: fn()) {
+  (short, long) = (".".repeat(100), ".".repeat(130))
+  ring = List.filled_by(10, digit => "\"{digit}\": \"ring\"").join(", ")
+  lines = """
+    \{"id": "root", "links": \{"halley": "h", "rothera": "r", "ring": "ring"}, "text": "{long}"}
+    \{"id": "h", "links": \{"units": "u", "status": "st"}, "text": "{short}"}
+    \{"id": "r", "links": \{"units": "u", "status": "st"}, "text": "{short}"}
+    \{"id": "ring", "links": \{{ring}}}
+    \{"id": "u", "base64": "a2Vsdmlu"}
+    \{"id": "st", "text": "up", "writable": true}
+    """
+  with_listing(lines, () => {
+    write_file("units", "/halley/units\n/rothera/units\n")
+    write_file("status", "/halley/status\n/rothera/status\n")
+    scene()
+  })
+}
+
 // Two branches, which can't share a window of 3,000 bytes, lead to one record of this size, and the
 // root leaves no room for it. Returns how many bytes `arrange` adds to that file.
 pub fn growth(shared_size: Size, options: Str) -> Int {

@@ -1,6 +1,6 @@
 // What an allowance is spent on, and that it never makes the file worse.
 import server/scenarios { CommandResult, run_command, write_file }
-import ../main { growth, report_table, with_listing, with_loops, with_tool }
+import ../main { growth, refusal, report_table, with_listing, with_loops, with_stations, with_tool }
 
 test "a copy has to fit in --allowance, which is 0 unless it's given" with scenarios {
   with_tool(() => {
@@ -34,6 +34,33 @@ test "the report accounts for a copy" with scenarios {
 
         """
     expect run_command("arrange shared both -o new --window 3000 --allowance 300").stdout == report
+  })
+}
+
+test "a copy may use all of the allowance, and lookups find it" with scenarios {
+  with_stations(() => {
+    report = report_table(requests: "6 4", mean: "3.00 2.00", slowest: "3 2", size: "693 712") + """
+      Examples: 2 faster, 0 slower, 0 the same.
+      Copies: 1, using 19 of the 19 bytes allowed.
+
+      """
+    expect run_command("arrange old units -o new --window 220 --allowance 19")
+      == CommandResult { stdout: report }
+    expect run_command("get new //rothera/%75nits/") == CommandResult { stdout: "kelvin" }
+    expect run_command("get new /rothera/wind") == refusal(1, "there's nothing at /rothera/wind")
+  })
+}
+
+test "a record that's over the copy limit or writable only moves" with scenarios {
+  with_stations(() => {
+    arguments = each("units --copy-limit 18", "status")
+    report = report_table(requests: "6 5", mean: "3.00 2.50", slowest: "3 3", size: "693 693") + """
+      Examples: 1 faster, 0 slower, 1 the same.
+      Copies: 0, using 0 of the 1,024 bytes allowed.
+
+      """
+    expect run_command("arrange old {arguments} -o new --window 220 --allowance 1K")
+      == CommandResult { stdout: report }
   })
 }
 

@@ -38,6 +38,8 @@ test "count adds up the examples' requests" with scenarios {
     expect run_command("count file wanted")
       == CommandResult { stdout: "2 requests for 2 examples\n", stderr: missing_note }
     expect run_command("count file wanted --window 0.09K").stdout == "4 requests for 2 examples\n"
+    expect run_command("count records wanted")
+      == refusal(2, "records: it isn't a file of linked records")
     expect run_command("count file notes") == refusal(2, "notes: line 1: {lookup.path_rule}")
     expect run_command("count file wanted --window 0")
       == refusal(2, "--window has to be at least 1")

@@ -1,7 +1,9 @@
 // `expand`, and `arrange --patterns`.
 import server/scenarios { CommandResult, read_file, read_file_bytes, run_command, write_file }
 import ../lookup
-import ../main { missing_note, records, refusal, report_table, with_listing, with_tool }
+import ../main {
+  missing_note, records, refusal, report_table, with_listing, with_stations, with_tool,
+}
 import ../patterns
 
 // Packs "old", a file of two places and their days, with padding between its records.
@@ -60,6 +62,14 @@ test "expand prints no readers if a line has a mistake" with scenarios {
     write_file("bad", "/\{place}/9\n/halley/day\{n}\n")
     expect run_command("expand old bad")
       == refusal(2, "bad: line 2: {patterns.Problem.bad_blank.message}")
+  })
+}
+
+test "expand refuses a million readers with 101 names each" with scenarios {
+  with_stations(() => {
+    write_file("many", "/ ".repeat(94) + `/ring/{a}/{b}/{c}/{d}/{e}/{f}`)
+    expect run_command("expand old many")
+      == refusal(2, "many: line 1: the readers would have more than 100,000,000 names in all")
   })
 }
 
