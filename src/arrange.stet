@@ -1,7 +1,7 @@
 // Rearranges a file, and answers for the rules in NOTES.md.
 
 import ./audit
-import ./examples { Example }
+import ./examples { Reader }
 import ./file { File, Id }
 import ./layout { Layout }
 import ./lookup { Route }
@@ -79,8 +79,8 @@ fn Arranged.undone(self, source: File) -> Arranged {
 spec fn is_gain(
   before: [u8],
   after: [u8],
-  examples: [Example],
-  patterns: [Example],
+  examples: [Reader],
+  patterns: [Reader],
   window: Int,
 ) -> Bool {
   for_examples = reading.total(after, examples, window) - reading.total(before, examples, window)
@@ -89,8 +89,8 @@ spec fn is_gain(
 }
 
 // The one reader who looks up just the urgent route, if there is one.
-spec fn reader_of(urgent: Route?) -> [Example] {
-  if urgent is some(route) { [Example { routes: [route] }] } else { [] }
+spec fn reader_of(urgent: Route?) -> [Reader] {
+  if urgent is some(route) { [Reader { routes: [route] }] } else { [] }
 }
 
 // Whether that reader needs more than one request.
@@ -103,8 +103,8 @@ spec fn is_missed(bytes: [u8], urgent: Route?, window: Int) -> Bool {
 spec fn is_worse(
   first: [u8],
   second: [u8],
-  examples: [Example],
-  patterns: [Example],
+  examples: [Reader],
+  patterns: [Reader],
   urgent: Route?,
   window: Int,
 ) -> Bool {
@@ -122,8 +122,8 @@ spec fn is_worse(
 // examples' own plan either way, for which the planner answers, and is only tested.
 pub proof fn allowance_never_hurts(
   source: File,
-  examples: [Example],
-  patterns: [Example],
+  examples: [Reader],
+  patterns: [Reader],
   limits: Limits,
   urgent: Route?,
 ) {
@@ -140,8 +140,8 @@ pub proof fn allowance_never_hurts(
 // has the readers that the patterns stand for, and `urgent` is a lookup to answer in one request.
 pub fn arrange(
   source: File,
-  examples: [Example],
-  patterns: [Example],
+  examples: [Reader],
+  patterns: [Reader],
   limits: Limits,
   urgent: Route? = none,
 ) -> Arranged {
@@ -242,8 +242,8 @@ pub fn arrange(
 // also change which plan is a gain, so the file without them is tried too.
 fn usual_arrangement(
   source: File,
-  examples: [Example],
-  patterns: [Example],
+  examples: [Reader],
+  patterns: [Reader],
   limits: Limits,
 ) -> Arranged {
   claim result.is_sound(source.bytes, examples, patterns, [], limits)
@@ -268,8 +268,8 @@ fn usual_arrangement(
 // tried too.
 fn urgent_arrangement(
   source: File,
-  examples: [Example],
-  patterns: [Example],
+  examples: [Reader],
+  patterns: [Reader],
   limits: Limits,
   route: Route,
 ) -> Arranged {
@@ -297,8 +297,8 @@ fn urgent_arrangement(
 // A file that answers the route in one request, or the usual one if none is found.
 fn with_urgent(
   source: File,
-  examples: [Example],
-  patterns: [Example],
+  examples: [Reader],
+  patterns: [Reader],
   limits: Limits,
   route: Route,
 ) -> Arranged {
@@ -329,8 +329,8 @@ fn with_urgent(
 // else the old file.
 fn search(
   source: File,
-  examples: [Example],
-  patterns: [Example],
+  examples: [Reader],
+  patterns: [Reader],
   limits: Limits,
   route: Route? = none,
 ) -> Arranged {
@@ -378,8 +378,8 @@ fn improved(
   take best: Arranged,
   plan: Layout,
   source: File,
-  examples: [Example],
-  patterns: [Example],
+  examples: [Reader],
+  patterns: [Reader],
   route: Route?,
   limits: Limits,
 ) -> Arranged {
@@ -399,8 +399,8 @@ fn improved(
 fn carry_out(
   plan: Layout,
   source: File,
-  examples: [Example],
-  patterns: [Example],
+  examples: [Reader],
+  patterns: [Reader],
   route: Route?,
   limits: Limits,
 ) -> Arranged {
@@ -431,11 +431,11 @@ fn carry_out(
   }
 }
 
-fn urgent_readers(urgent: Route?) -> List<Example> {
-  if urgent is some(route) { [Example { routes: [route] }] } else { [] }
+fn urgent_readers(urgent: Route?) -> List<Reader> {
+  if urgent is some(route) { [Reader { routes: [route] }] } else { [] }
 }
 
-fn compare(before: [u8], after: [u8], readers: [Example], window: Window) -> Counts {
+fn compare(before: [u8], after: [u8], readers: [Reader], window: Window) -> Counts {
   proved require file.is_well_formed(before) and file.is_well_formed(after)
   claim result.compares(before, after, readers, window)
 

@@ -10,9 +10,9 @@ fn original_of(arranged: File, id: Size) -> Int {
 // This goes by the sample's description, and not by the audit. Returns the number of copies.
 fn check_rules(
   nodes: [Node],
-  wanted: [Example],
+  wanted: [Reader],
   limits: Limits,
-  patterns: [Example] = [],
+  patterns: [Reader] = [],
   urgent: Route? = none,
 ) -> Size {
   bytes = samples.pack(nodes)
@@ -50,7 +50,7 @@ fn check_rules(
   // Unless the file is unchanged, the records that nobody reads come last, in their old order.
   // That's nobody among the examples, if it fell back on their own plan, and an urgent reader may
   // join either plan or have its own.
-  var plans: List<(List<Example>, Route?)> = [(wanted + patterns, none), (wanted, none)]
+  var plans: List<(List<Reader>, Route?)> = [(wanted + patterns, none), (wanted, none)]
   if urgent is not none {
     plans += [(wanted + patterns, urgent), (wanted, urgent), ([], urgent)]
   }
@@ -127,7 +127,7 @@ test "with no examples, the file is unchanged" {
 }
 
 // A job, and a second set of readers to stand for the patterns'.
-fn random_job_with_patterns(seed: u32) -> (samples.Job, List<Example>) {
+fn random_job_with_patterns(seed: u32) -> (samples.Job, List<Reader>) {
   var rng = random.new(seed)
   job = samples.random_job(edit rng, seed)
   readers = samples.random_examples(edit rng, job.nodes)
@@ -142,7 +142,7 @@ test "every rule holds with patterns too" (seed: u32) {
 type Choice = all_readers | examples_alone | urgent_alone | weighted | old_bytes
 
 // Whether no group of readers needs more requests than it did, and one needs fewer.
-fn helps(before: [u8], after: [u8], groups: [[Example]], window: Window) -> Bool {
+fn helps(before: [u8], after: [u8], groups: [[Reader]], window: Window) -> Bool {
   changes = groups.map(group => {
     requests.for_each(after, group, window).sum() - requests.for_each(before, group, window).sum()
   })
@@ -151,17 +151,17 @@ fn helps(before: [u8], after: [u8], groups: [[Example]], window: Window) -> Bool
 }
 
 // The urgent lookup's miss, all the other requests, and the size. Lower is better.
-fn rank_of(bytes: [u8], readers: [Example], urgent: Route?, window: Window) -> (Bool, Int, Int) {
+fn rank_of(bytes: [u8], readers: [Reader], urgent: Route?, window: Window) -> (Bool, Int, Int) {
   is_late =
-    urgent is some(route) and requests.for_each(bytes, [Example { routes: [route] }], window) != [1]
+    urgent is some(route) and requests.for_each(bytes, [Reader { routes: [route] }], window) != [1]
   (is_late, requests.for_each(bytes, readers, window).sum(), bytes.size)
 }
 
 // The plan that NOTES.md's rules choose with this allowance, before it's compared with none.
 fn choose(
   source: File,
-  wanted: [Example],
-  readers: [Example],
+  wanted: [Reader],
+  readers: [Reader],
   limits: Limits,
   route: Route? = none,
 ) -> (Choice, List<u8>) {
@@ -189,7 +189,7 @@ fn choose(
     weight *= 4
   }
 
-  urgent = route.map(path => Example { routes: [path] })
+  urgent = route.map(path => Reader { routes: [path] })
   groups = [wanted, readers, if urgent is some(reader) { [reader] } else { [] }]
   proposals.retain(((_, bytes)) => {
     helps(source.bytes, bytes, groups, window) and not rank_of(bytes, [], route, window).0
@@ -201,7 +201,7 @@ fn choose(
 }
 
 // Checks which file is saved, by the rules in NOTES.md.
-fn check_choice(nodes: [Node], wanted: [Example], readers: [Example], limits: Limits) -> Choice {
+fn check_choice(nodes: [Node], wanted: [Reader], readers: [Reader], limits: Limits) -> Choice {
   bytes = samples.pack(nodes)
   source = file.parse(bytes)
   outcome = arrange(source, wanted, readers, limits)
@@ -249,12 +249,12 @@ type Answer = as_usual | planned(Choice) | kept_old | missed
 // The file that NOTES.md's rules choose with this allowance, before it's compared with none.
 fn urgent_choice(
   source: File,
-  wanted: [Example],
-  readers: [Example],
+  wanted: [Reader],
+  readers: [Reader],
   limits: Limits,
   route: Route,
 ) -> (Answer, List<u8>) {
-  urgent: List<Example> = [Example { routes: [route] }]
+  urgent: List<Reader> = [Reader { routes: [route] }]
   usual = arrange(source, wanted, readers, limits).bytes
   if requests.for_each(usual, urgent, limits.window) == [1] { return (:as_usual, usual) }
 
@@ -266,11 +266,11 @@ fn urgent_choice(
 }
 
 // Checks which file is saved for an urgent path, by the rules in NOTES.md.
-fn check_urgent(job: samples.Job, readers: [Example], route: Route) -> Answer {
+fn check_urgent(job: samples.Job, readers: [Reader], route: Route) -> Answer {
   samples.Job { nodes, examples: wanted, limits } = job
   bytes = samples.pack(nodes)
   source = file.parse(bytes)
-  urgent: List<Example> = [Example { routes: [route] }]
+  urgent: List<Reader> = [Reader { routes: [route] }]
   outcome = arrange(source, wanted, readers, limits, route)
   before = requests.for_each(bytes, urgent, limits.window)
   after = requests.for_each(outcome.bytes, urgent, limits.window)

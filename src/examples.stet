@@ -5,29 +5,30 @@ import ./lookup { Route }
 import ./plain_text
 
 // What one reader looks up, in order. It starts with an empty cache, and keeps all that it fetches.
-pub data Example { routes: List<Route> }
+// The examples are the readers that the user lists. Patterns and an urgent path stand for others.
+pub data Reader { routes: List<Route> }
 pub data BadPath { line: Size }
 
 // Each line is an example, with spaces between its paths.
-pub fn parse(text: [u8]) -> List<Example> fails BadPath {
-  var examples = List<Example>()
+pub fn parse(text: [u8]) -> List<Reader> fails BadPath {
+  var examples = List<Reader>()
   for index, line in plain_text.lines(text) {
     var routes = List<Route>()
     for word in plain_text.words_before_comment(line) {
       routes.push(lookup.parse_route(word) else fail BadPath { line: index + 1 })
     }
 
-    if not routes.is_empty() { examples.push(Example { routes }) }
+    if not routes.is_empty() { examples.push(Reader { routes }) }
   }
 
   examples
 }
 
 // Writes lines that `parse` reads back.
-pub fn write(examples: [Example]) -> Text {
+pub fn write(readers: [Reader]) -> Text {
   var lines = ""
-  for example in examples {
-    lines.add(example.routes.map(route => lookup.route_text(route)).join(" "))
+  for reader in readers {
+    lines.add(reader.routes.map(route => lookup.route_text(route)).join(" "))
     lines.push('\n')
   }
 
@@ -35,7 +36,7 @@ pub fn write(examples: [Example]) -> Text {
 }
 
 // How many of the paths find nothing in this file.
-pub fn count_missing(bytes: [u8], examples: [Example]) -> Int {
+pub fn count_missing(bytes: [u8], examples: [Reader]) -> Int {
   parallel
     .map(examples, example => example.routes.count(route => lookup.locate(bytes, route) is none))
     .sum()
@@ -59,7 +60,7 @@ test "only letters, digits and four marks are written as they are" {
 
 test "written examples read back the same" (lines: List<List<Route>>) {
   // Every example has a path, and no name is empty.
-  written = lines.filter(routes => not routes.is_empty()).map(routes => Example {
+  written = lines.filter(routes => not routes.is_empty()).map(routes => Reader {
     routes: routes.map(route => route.filter(name => not name.is_empty())),
   })
 

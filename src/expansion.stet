@@ -1,6 +1,6 @@
 // Finds the readers that patterns stand for in a file.
 
-import ./examples { Example }
+import ./examples { Reader }
 import ./file
 import ./filling { Filling }
 import ./lookup
@@ -24,7 +24,7 @@ pub fn readers(
   all: [Pattern],
   limit: Size = max_tries,
   name_limit: Size = max_names,
-) -> List<List<Example>> fails TooManyTries | TooManyNames {
+) -> List<List<Reader>> fails TooManyTries | TooManyNames {
   proved require file.is_well_formed(bytes)
   claim if succeeds {
     result.size == all.size
@@ -54,11 +54,11 @@ fn name_count(steps: [Step]) -> Int {
   steps.split_where(step => step is :next_path).sum(path => max(path.size, 1))
 }
 
-fn readers_of(bytes: [u8], steps: [Step]) -> List<Example> {
+fn readers_of(bytes: [u8], steps: [Step]) -> List<Reader> {
   proved require file.is_well_formed(bytes)
   claim filling.are_readers(bytes, steps, result)
 
-  var found = List<Example>(), search = Search(bytes, steps)
+  var found = List<Reader>(), search = Search(bytes, steps)
   spec var ways = List<Filling>()
   while not search.is_over() {
     // `ways` has those that the search has passed, and every other one is still ahead of it.
@@ -91,10 +91,10 @@ fn readers_of(bytes: [u8], steps: [Step]) -> List<Example> {
   found
 }
 
-fn reader(names: Filling) -> Example {
+fn reader(names: Filling) -> Reader {
   claim result.routes == filling.paths_in(names)
 
-  Example { routes: names.split_where(name => name.is_empty()).map(route => copy route) }
+  Reader { routes: names.split_where(name => name.is_empty()).map(route => copy route) }
 }
 
 // The record that a step starts from, and how many of its choices of name have been made.

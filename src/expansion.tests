@@ -11,7 +11,7 @@ fn looping(names: [Str]) -> List<u8> {
   }
 }
 
-fn expanded(bytes: [u8], lines: Str, limit: Size = max_tries) -> List<Example> {
+fn expanded(bytes: [u8], lines: Str, limit: Size = max_tries) -> List<Reader> {
   readers(bytes, patterns.parse(lines), limit).flat_map(found => found)
 }
 
@@ -117,7 +117,7 @@ fn Line.written(self) -> Text {
 }
 
 // Tries every name that a sample can have in every blank, and keeps what finds something.
-fn Line.model_readers(self, nodes: [Node]) -> List<Example> {
+fn Line.model_readers(self, nodes: [Node]) -> List<Reader> {
   names = List.filled_by(13, link => link).sorted_by(link => "{link}")
   var ways: List<List<Int>> = [[]]
   for range in @ranges {
@@ -132,7 +132,7 @@ fn Line.model_readers(self, nodes: [Node]) -> List<Example> {
     }))
 
     if not paths.all(path => samples.passed(nodes, path).size > path.size) { return none }
-    Example { routes: paths.map(path => samples.route(path)) }
+    Reader { routes: paths.map(path => samples.route(path)) }
   })
 }
 

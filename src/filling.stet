@@ -1,7 +1,7 @@
 // Which readers a line of patterns stands for, written as plainly as it can be. This is for claims
 // alone, and src/expansion.stet is proved to agree with it.
 
-import ./examples { Example }
+import ./examples { Reader }
 import ./lookup
 import ./patterns { Range, Step }
 
@@ -9,7 +9,7 @@ import ./patterns { Range, Step }
 pub type Filling = List<List<u8>>
 
 // Whether there's one reader for each way to fill the line, in order, and no other.
-pub spec fn are_readers(bytes: [u8], steps: [Step], readers: [Example]) -> Bool {
+pub spec fn are_readers(bytes: [u8], steps: [Step], readers: [Reader]) -> Bool {
   any ways: Ways {
     are_the_ways(bytes, steps, ways.all) and are_made_from(readers, ways.all)
   }
@@ -28,7 +28,7 @@ pub spec fn are_the_ways(bytes: [u8], steps: [Step], ways: [Filling]) -> Bool {
     }
 }
 
-pub spec fn are_made_from(readers: [Example], ways: [Filling]) -> Bool {
+pub spec fn are_made_from(readers: [Reader], ways: [Filling]) -> Bool {
   readers.size == ways.size
     and every number, reader in readers { reader.routes == paths_in(ways[number]) }
 }

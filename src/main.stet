@@ -5,7 +5,7 @@ import io
 import settings
 import system
 import ./arrange
-import ./examples { Example }
+import ./examples { Reader }
 import ./expansion
 import ./file { File }
 import ./listing
@@ -82,7 +82,7 @@ fn parse(source: cli.File, bytes: [u8]) -> File fails Stop {
 }
 
 // A reader may well look for what isn't there, but many such paths suggest the wrong examples.
-fn read_examples(source: cli.File, packed: File) -> List<Example> fails Stop {
+fn read_examples(source: cli.File, packed: File) -> List<Reader> fails Stop {
   found = examples.parse(read(source)) catch examples.BadPath(bad) {
     fail bad_input(source, "line {bad.line}: {lookup.path_rule}")
   }
@@ -96,7 +96,7 @@ fn read_examples(source: cli.File, packed: File) -> List<Example> fails Stop {
 }
 
 // Returns the readers that the patterns stand for. A line that stands for none may be a mistake.
-fn read_patterns(source: cli.File, packed: File) -> List<Example> fails Stop {
+fn read_patterns(source: cli.File, packed: File) -> List<Reader> fails Stop {
   lines = patterns.parse(read(source)) catch patterns.Mistake(mistake) {
     fail bad_input(source, "line {mistake.line}: {mistake.problem.message}")
   }
@@ -110,7 +110,7 @@ fn read_patterns(source: cli.File, packed: File) -> List<Example> fails Stop {
     })
   }
 
-  var found = List<Example>()
+  var found = List<Reader>()
   spec all = by_line
   for number, readers in take by_line {
     invariant found == all[..number].flat_map(each => each)
@@ -128,7 +128,7 @@ fn read_patterns(source: cli.File, packed: File) -> List<Example> fails Stop {
 }
 
 // Whether these are the readers that were found in these bytes for that file's patterns.
-spec fn are_read_from(source: cli.File, bytes: [u8], readers: [Example]) -> Bool {
+spec fn are_read_from(source: cli.File, bytes: [u8], readers: [Reader]) -> Bool {
   any io.read(path, _) returned contents {
     path == source.path() and any patterns.parse(text) returned lines {
       text == contents and any expansion.readers(searched, given, _, _) returned by_line {

@@ -4,13 +4,13 @@ import graph { Graph }
 import parallel
 import ./audit
 import ./copies
-import ./examples { Example }
+import ./examples { Reader }
 import ./file { File }
 import ./groups
 import ./layout { Layout, Page }
 import ./lookup { Route }
 import ./paging { Paging }
-import ./requests { Reader, Window }
+import ./requests { Cache, Window }
 import ./traffic { Traffic, Weights }
 
 pub data Limits {
@@ -30,10 +30,10 @@ data Proposal { pages: List<Page>, requests: Int, size: Size }
 // The records on an urgent path come straight after the header.
 pub fn plan(
   source: File,
-  examples: [Example],
+  examples: [Reader],
   limits: Limits,
   urgent: Route? = none,
-  patterns: [Example] = [],
+  patterns: [Reader] = [],
   weights: Weights = Weights {},
 ) -> Layout {
   read = Traffic(source, examples, urgent, patterns, weights)
@@ -95,17 +95,17 @@ fn predicted_requests(read: Traffic, laid_out: Layout, window: Window) -> Int {
   start = laid_out.original(read.ids[traffic.root])
   var total = 0
   for number, example in read.examples {
-    var reader = Reader(window)
-    reader.read_record(start.offset, read.sizes[traffic.root])
+    var cache = Cache(window)
+    cache.read_record(start.offset, read.sizes[traffic.root])
     for walk in example {
       var here = start
       for node in walk {
         here = laid_out.target(here.page, read.ids[node])
-        reader.read_record(here.offset, read.sizes[node])
+        cache.read_record(here.offset, read.sizes[node])
       }
     }
 
-    total += reader.requests * read.weights[number]
+    total += cache.requests * read.weights[number]
   }
 
   total

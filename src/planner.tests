@@ -35,7 +35,7 @@ test "nothing is copied if readers would still have to fetch a writable or large
   expect outcome(Node { padding: 40 }, 10_000, copy_limit: 54) == (26, 0)
 }
 
-fn check_plan(nodes: [Node], wanted: [Example], limits: Limits) {
+fn check_plan(nodes: [Node], wanted: [Reader], limits: Limits) {
   bytes = samples.pack(nodes)
   source = file.parse(bytes)
   laid_out = plan(source, wanted, limits)
@@ -70,7 +70,7 @@ test "an urgent path takes one request just if it fits, whoever else wants the r
 
   route = samples.route(links)
   written = plan(source, job.examples, Limits { ..job.limits, window }, route).write(source)
-  counts = requests.for_each(written.bytes, [Example { routes: [route] }], window)
+  counts = requests.for_each(written.bytes, [Reader { routes: [route] }], window)
   expect (counts == [1]) == (needed <= window)
 }
 

@@ -1,12 +1,12 @@
 // What a count of requests means: README.md's reader, written as plainly as it can be. This is for
 // claims alone, and src/requests.stet is proved to agree with it.
 
-import ./examples { Example }
+import ./examples { Reader }
 import ./file
 import ./lookup { Route }
 import ./record
 
-// The bytes that one request asked for. A reader is just the list of its requests so far.
+// The bytes that one request asked for. A reader's cache is just the list of its requests so far.
 pub spec data Request { start: Int, end: Int }
 
 pub spec fn has_byte(made: [Request], byte: Int) -> Bool {
@@ -48,13 +48,13 @@ pub spec fn after_routes(bytes: [u8], routes: [Route], window: Int) -> [Request]
   after_route(after_routes(bytes, routes[..routes.size - 1], window), bytes, route, window)
 }
 
-// Whether these are the numbers of requests that the examples take, each with a new reader.
-pub spec fn are_counts(counts: [Size], bytes: [u8], examples: [Example], window: Int) -> Bool {
-  counts.size == examples.size and every number, example in examples {
-    counts[number] == after_routes(bytes, example.routes, window).size
+// Whether these are the numbers of requests that the readers take, each starting with nothing.
+pub spec fn are_counts(counts: [Size], bytes: [u8], readers: [Reader], window: Int) -> Bool {
+  counts.size == readers.size and every number, reader in readers {
+    counts[number] == after_routes(bytes, reader.routes, window).size
   }
 }
 
-pub spec fn total(bytes: [u8], examples: [Example], window: Int) -> Int {
-  examples.sum(example => after_routes(bytes, example.routes, window).size)
+pub spec fn total(bytes: [u8], readers: [Reader], window: Int) -> Int {
+  readers.sum(reader => after_routes(bytes, reader.routes, window).size)
 }

@@ -6,7 +6,7 @@
 
 import parallel
 import sorted { SortedMap }
-import ./examples { Example }
+import ./examples { Reader }
 import ./file
 import ./lookup
 import ./reading { Request }
@@ -19,7 +19,8 @@ pub type Window = Int where 1 <= it <= 1 << 56
 // The start and end of each range of bytes that a reader has.
 type Ranges = SortedMap<Int, Int>
 
-pub type Reader {
+// What one reader has fetched so far, and how many requests that took.
+pub type Cache {
   window: Window,
   held: Ranges,
   pub readonly requests: Size,
@@ -29,23 +30,23 @@ pub type Reader {
   claim are_apart(@held)
   claim every byte: Int { covers(@held, byte) == reading.has_byte(@made, byte) }
 
-// A reader that has just fetched the header.
-pub fn Reader.new(window: Window) -> Reader {
+// The cache of a reader that has just fetched the header.
+pub fn Cache.new(window: Window) -> Cache {
   claim result.window == window and result.made == reading.after_header(window)
 
-  var reader = Reader { window, held: SortedMap.new(), requests: 0, made: proof_only([]) }
-  reader.need(0, file.header_size)
-  reader
+  var cache = Cache { window, held: SortedMap.new(), requests: 0, made: proof_only([]) }
+  cache.need(0, file.header_size)
+  cache
 }
 
-pub fn Reader.read_record(edit self, offset: Size, size: Size) {
+pub fn Cache.read_record(edit self, offset: Size, size: Size) {
   claim @window == old @window and @made == reading.after_record(old @made, offset, size, @window)
 
   @need(offset, offset + record.head_size)
   @need(offset, offset + size)
 }
 
-fn Reader.need(edit self, start: Int, end: Int) {
+fn Cache.need(edit self, start: Int, end: Int) {
   claim @window == old @window and @made == reading.after_need(old @made, start, end, @window)
 
   (range_start, first_missing) = range_around(@held, start)
@@ -95,32 +96,32 @@ fn add_range(edit held: Ranges, start: Int, end: Int) {
   _ = held.put(start, range_end)
 }
 
-// Returns how many requests each example takes. The bytes have to be a well-formed file.
-pub fn for_each(bytes: [u8], examples: [Example], window: Window) -> List<Size> {
+// Returns how many requests each reader takes. The bytes have to be a well-formed file.
+pub fn for_each(bytes: [u8], readers: [Reader], window: Window) -> List<Size> {
   proved require file.is_well_formed(bytes)
-  claim reading.are_counts(result, bytes, examples, window)
+  claim reading.are_counts(result, bytes, readers, window)
 
-  parallel.map(examples, example => for_example(bytes, example, window))
+  parallel.map(readers, reader => for_reader(bytes, reader, window))
 }
 
-fn for_example(bytes: [u8], example: Example, window: Window) -> Size {
+fn for_reader(bytes: [u8], reader: Reader, window: Window) -> Size {
   claim if file.is_well_formed(bytes) {
-    result == reading.after_routes(bytes, example.routes, window).size
+    result == reading.after_routes(bytes, reader.routes, window).size
   }
 
-  var reader = Reader(window)
-  for done, route in example.routes {
+  var cache = Cache(window)
+  for done, route in reader.routes {
     invariant if file.is_well_formed(bytes) {
-      reader.made == reading.after_routes(bytes, example.routes[..done], window)
+      cache.made == reading.after_routes(bytes, reader.routes[..done], window)
     }
 
-    reader.read_route(bytes, route)
+    cache.read_route(bytes, route)
   }
 
-  reader.requests
+  cache.requests
 }
 
-fn Reader.read_route(edit self, bytes: [u8], route: lookup.Route) {
+fn Cache.read_route(edit self, bytes: [u8], route: lookup.Route) {
   claim @window == old @window
   claim if file.is_well_formed(bytes) {
     @made == reading.after_route(old @made, bytes, route, @window)

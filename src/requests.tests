@@ -50,6 +50,6 @@ test "matches a plain version" (seed: u32) {
     visits.append(samples.passed(nodes, links))
   }
 
-  expect for_example(bytes, Example { routes }, window)
+  expect for_reader(bytes, Reader { routes }, window)
     == plain_requests(file.parse(bytes), visits, window)
 }

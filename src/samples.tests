@@ -1,7 +1,7 @@
 // Files and lookups for the other modules' tests.
 import json
 import random
-import ./examples { Example }
+import ./examples { Reader }
 import ./file
 import ./listing
 import ./lookup { Route }
@@ -87,7 +87,7 @@ fn random_sharing_nodes(edit rng: random.Rng, window: Int) -> List<Node> {
 }
 
 // A file, its examples and the limits to arrange it by.
-pub data Job { nodes: List<Node>, examples: List<Example>, limits: Limits }
+pub data Job { nodes: List<Node>, examples: List<Reader>, limits: Limits }
 
 // Most of these lead to copies, and either limit often stops another.
 pub fn random_job_with_copies(seed: u32) -> Job {
@@ -121,12 +121,12 @@ pub fn random_links(edit rng: random.Rng, nodes: [Node]) -> List<Int> {
   links
 }
 
-pub fn random_examples(edit rng: random.Rng, nodes: [Node]) -> List<Example> {
-  var found = List<Example>()
+pub fn random_examples(edit rng: random.Rng, nodes: [Node]) -> List<Reader> {
+  var found = List<Reader>()
   for _ in 0..rng.below(30) {
     var routes = List<Route>()
     for _ in 0..1 + rng.below(3) { routes.push(route(random_links(edit rng, nodes))) }
-    found.push(Example { routes })
+    found.push(Reader { routes })
   }
 
   found

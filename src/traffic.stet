@@ -2,7 +2,7 @@
 
 import graph { Graph }
 import parallel
-import ./examples { Example }
+import ./examples { Reader }
 import ./file { File, Id }
 import ./lookup { Route }
 
@@ -29,9 +29,9 @@ pub data Traffic {
 // An urgent lookup becomes the first example, and the patterns' readers the last ones.
 pub fn Traffic.new(
   source: File,
-  examples: [Example],
+  examples: [Reader],
   urgent: Route? = none,
-  patterns: [Example] = [],
+  patterns: [Reader] = [],
   weighting: Weights = Weights {},
 ) -> Traffic {
   var walks = walks_of(source, examples), weights = List.filled(examples.size, weighting.examples)
@@ -75,7 +75,7 @@ pub fn window_for(source: File, route: Route) -> Int {
   file.header_size + Traffic(source, [], route).sizes.sum()
 }
 
-fn walks_of(source: File, examples: [Example]) -> List<List<Walk>> {
+fn walks_of(source: File, examples: [Reader]) -> List<List<Walk>> {
   parallel.map(examples, example => example.routes.map(route => passed(source, route)))
 }
 

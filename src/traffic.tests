@@ -35,7 +35,7 @@ test "an urgent path's records are pinned and measured once each, though it goes
   ])
 
   (source, route) = (file.parse(bytes), samples.route([1, 1, 1, 0]))
-  found = Traffic(source, [Example { routes: [samples.route([0])] }], route)
+  found = Traffic(source, [Reader { routes: [samples.route([0])] }], route)
   expect found.ids == [0, 1, 2, 3] and found.pinned == [0, 1, 2]
   expect window_for(source, route) == 24 + 41 + 41 + 15
   expect Traffic(source, []).pinned == [root]

@@ -24,7 +24,7 @@ spec fn keeps_rules(before: [u8], after: [u8], copies: Int, limits: Limits) -> B
 }
 
 // The counts are those of these readers, on the two files.
-spec fn Counts.compares(self, before: [u8], after: [u8], readers: [Example], window: Int) -> Bool {
+spec fn Counts.compares(self, before: [u8], after: [u8], readers: [Reader], window: Int) -> Bool {
   reading.are_counts(@before, before, readers, window)
     and reading.are_counts(@after, after, readers, window)
     and @before.sum() == reading.total(before, readers, window)
@@ -35,9 +35,9 @@ spec fn Counts.compares(self, before: [u8], after: [u8], readers: [Example], win
 spec fn Arranged.is_measured(
   self,
   before: [u8],
-  examples: [Example],
-  patterns: [Example],
-  urgent: [Example],
+  examples: [Reader],
+  patterns: [Reader],
+  urgent: [Reader],
   limits: Limits,
 ) -> Bool {
   keeps_rules(before, @bytes, @copies, limits)
@@ -50,9 +50,9 @@ spec fn Arranged.is_measured(
 spec fn Arranged.is_sound(
   self,
   before: [u8],
-  examples: [Example],
-  patterns: [Example],
-  urgent: [Example],
+  examples: [Reader],
+  patterns: [Reader],
+  urgent: [Reader],
   limits: Limits,
 ) -> Bool {
   @is_measured(before, examples, patterns, urgent, limits)

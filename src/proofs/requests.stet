@@ -1,4 +1,4 @@
-// Why a Reader's merged ranges hold just the bytes that it has asked for.
+// Why a Cache's merged ranges hold just the bytes that its reader has asked for.
 part of requests
 
 spec fn covers(held: Ranges, byte: Int) -> Bool {
