@@ -23,7 +23,7 @@ pub data Arranged {
   bytes: List<u8>,
   copies: Size,
   examples: Counts,
-  patterns: Counts,
+  pattern_readers: Counts,
   urgent: Counts,  // for one reader, or none if there's no urgent path
 }
 
@@ -31,7 +31,7 @@ pub fn Arranged.misses_urgent(self) -> Bool { @urgent.after.sum() > 1 }
 
 // The two totals are judged apart, so no saving elsewhere can pay for a rise in either.
 pub fn Arranged.is_better(self) -> Bool {
-  (for_examples, for_patterns) = (@examples.saving(), @patterns.saving())
+  (for_examples, for_patterns) = (@examples.saving(), @pattern_readers.saving())
   is_hurried = @urgent.before.sum() > 1 and not @misses_urgent()
   for_examples >= 0 and for_patterns >= 0 and (for_examples > 0 or for_patterns > 0 or is_hurried)
 }
@@ -43,12 +43,12 @@ fn Arranged.passes(self) -> Bool { @is_better() and not @misses_urgent() }
 // total rose, only its readers get more weight, until one of them outweighs millions of others.
 fn Arranged.other_weights(self) -> List<Weights> {
   var found = List<Weights>()
-  if @examples.before.is_empty() or @patterns.before.is_empty() { return found }
+  if @examples.before.is_empty() or @pattern_readers.before.is_empty() { return found }
 
-  (examples_rose, patterns_rose) = (@examples.saving() < 0, @patterns.saving() < 0)
+  (examples_rose, patterns_rose) = (@examples.saving() < 0, @pattern_readers.saving() < 0)
   for step in 1..=12 {
     if examples_rose or not patterns_rose { found.push(Weights { examples: 4.pow(step) }) }
-    if patterns_rose or not examples_rose { found.push(Weights { patterns: 4.pow(step) }) }
+    if patterns_rose or not examples_rose { found.push(Weights { pattern_readers: 4.pow(step) }) }
   }
 
   found
@@ -56,7 +56,7 @@ fn Arranged.other_weights(self) -> List<Weights> {
 
 // Lower is better.
 fn Arranged.rank(self) -> (Bool, Int, Int) {
-  (@misses_urgent(), @examples.after.sum() + @patterns.after.sum(), @bytes.size)
+  (@misses_urgent(), @examples.after.sum() + @pattern_readers.after.sum(), @bytes.size)
 }
 
 // A tie goes to the first.
@@ -70,7 +70,7 @@ fn Arranged.undone(self, source: File) -> Arranged {
     bytes: source.bytes,
     copies: 0,
     examples: @examples.unchanged(),
-    patterns: @patterns.unchanged(),
+    pattern_readers: @pattern_readers.unchanged(),
     urgent: @urgent.unchanged(),
   }
 }
@@ -80,11 +80,12 @@ spec fn is_gain(
   before: [u8],
   after: [u8],
   examples: [Reader],
-  patterns: [Reader],
+  pattern_readers: [Reader],
   window: Int,
 ) -> Bool {
   for_examples = reading.total(after, examples, window) - reading.total(before, examples, window)
-  for_patterns = reading.total(after, patterns, window) - reading.total(before, patterns, window)
+  for_patterns =
+    reading.total(after, pattern_readers, window) - reading.total(before, pattern_readers, window)
   max(for_examples, for_patterns) <= 0 and min(for_examples, for_patterns) < 0
 }
 
@@ -104,7 +105,7 @@ spec fn is_worse(
   first: [u8],
   second: [u8],
   examples: [Reader],
-  patterns: [Reader],
+  pattern_readers: [Reader],
   urgent: Route?,
   window: Int,
 ) -> Bool {
@@ -112,9 +113,9 @@ spec fn is_worse(
   if is_first_missed != is_missed(second, urgent, window) { return is_first_missed }
 
   extra = reading.total(first, examples, window)
-    + reading.total(first, patterns, window)
+    + reading.total(first, pattern_readers, window)
     - reading.total(second, examples, window)
-    - reading.total(second, patterns, window)
+    - reading.total(second, pattern_readers, window)
   extra > 0 or (extra == 0 and first.size > second.size)
 }
 
@@ -123,25 +124,25 @@ spec fn is_worse(
 pub proof fn allowance_never_hurts(
   source: File,
   examples: [Reader],
-  patterns: [Reader],
+  pattern_readers: [Reader],
   limits: Limits,
   urgent: Route?,
 ) {
   spec bare = Limits { ..limits, allowance: 0 }
-  claim if arrange(source, examples, patterns, limits, urgent) returns allowed
-      and arrange(source, examples, patterns, bare, urgent) returns without
-      and (not patterns.is_empty()
+  claim if arrange(source, examples, pattern_readers, limits, urgent) returns allowed
+      and arrange(source, examples, pattern_readers, bare, urgent) returns without
+      and (not pattern_readers.is_empty()
         or (urgent is not none and not is_missed(without.bytes, urgent, limits.window))) {
-    not is_worse(allowed.bytes, without.bytes, examples, patterns, urgent, limits.window)
+    not is_worse(allowed.bytes, without.bytes, examples, pattern_readers, urgent, limits.window)
   }
 }
 
-// Returns the file as it was, unless it finds an arrangement that needs fewer requests. `patterns`
-// has the readers that the patterns stand for, and `urgent` is a lookup to answer in one request.
+// Returns the file as it was, unless it finds an arrangement that needs fewer requests.
+// `urgent` is a lookup to answer in one request.
 pub fn arrange(
   source: File,
   examples: [Reader],
-  patterns: [Reader],
+  pattern_readers: [Reader],
   limits: Limits,
   urgent: Route? = none,
 ) -> Arranged {
@@ -166,9 +167,13 @@ pub fn arrange(
   claim reading.are_counts(result.examples.before, source.bytes, examples, limits.window)
   claim reading.are_counts(result.examples.after, result.bytes, examples, limits.window)
   claim result.examples.after.sum() <= result.examples.before.sum()
-  claim reading.are_counts(result.patterns.before, source.bytes, patterns, limits.window)
-  claim reading.are_counts(result.patterns.after, result.bytes, patterns, limits.window)
-  claim result.patterns.after.sum() <= result.patterns.before.sum()
+  claim reading.are_counts(
+    result.pattern_readers.before, source.bytes, pattern_readers, limits.window,
+  )
+  claim reading.are_counts(
+    result.pattern_readers.after, result.bytes, pattern_readers, limits.window,
+  )
+  claim result.pattern_readers.after.sum() <= result.pattern_readers.before.sum()
 
   // So are the urgent reader's, and the note on standard error goes by the last of these.
   claim reading.are_counts(result.urgent.before, source.bytes, reader_of(urgent), limits.window)
@@ -181,30 +186,30 @@ pub fn arrange(
 
   // The file only differs from the usual one to give the urgent lookup its one request, or for a
   // better one that does so without the allowance.
-  spec usual_bytes = usual_arrangement(source, examples, patterns, limits).bytes
+  spec usual_bytes = usual_arrangement(source, examples, pattern_readers, limits).bytes
   spec is_usually_missed = is_missed(usual_bytes, urgent, limits.window)
   claim if result.bytes != usual_bytes {
     not result.misses_urgent()
-      and is_worse(usual_bytes, result.bytes, examples, patterns, urgent, limits.window)
+      and is_worse(usual_bytes, result.bytes, examples, pattern_readers, urgent, limits.window)
       and (is_usually_missed or (limits.allowance > 0 and result.bytes.size <= source.bytes.size))
   }
 
   // These two are behind `allowance_never_hurts`.
   spec without = if urgent is some(route) {
-    with_urgent(source, examples, patterns, limits.without_allowance(), route).bytes
+    with_urgent(source, examples, pattern_readers, limits.without_allowance(), route).bytes
   } else {
-    search(source, examples, patterns, limits.without_allowance()).bytes
+    search(source, examples, pattern_readers, limits.without_allowance()).bytes
   }
 
   claim if limits.allowance == 0 { result.bytes == without }
-  claim if not patterns.is_empty()
+  claim if not pattern_readers.is_empty()
       or (urgent is not none and not is_missed(without, urgent, limits.window)) {
-    not is_worse(result.bytes, without, examples, patterns, urgent, limits.window)
+    not is_worse(result.bytes, without, examples, pattern_readers, urgent, limits.window)
   }
 
   // Offsets only change for a gain.
   claim result.examples.after.sum() < result.examples.before.sum()
-    or result.patterns.after.sum() < result.patterns.before.sum()
+    or result.pattern_readers.after.sum() < result.pattern_readers.before.sum()
     or (was_missed and not result.misses_urgent())
     or result.bytes == source.bytes
 
@@ -214,7 +219,7 @@ pub fn arrange(
   // The old bytes are never kept if the plan for the examples alone would have been a gain, unless
   // they answer the urgent lookup in one request and the usual file doesn't.
   spec alone = planner.plan(source, examples, limits).write(source).bytes
-  claim if is_gain(source.bytes, alone, examples, patterns, limits.window) {
+  claim if is_gain(source.bytes, alone, examples, pattern_readers, limits.window) {
     result.bytes != source.bytes or (is_usually_missed and not was_missed)
   }
 
@@ -234,8 +239,8 @@ pub fn arrange(
     }
   }
 
-  route = urgent else return usual_arrangement(source, examples, patterns, limits)
-  urgent_arrangement(source, examples, patterns, limits, route)
+  route = urgent else return usual_arrangement(source, examples, pattern_readers, limits)
+  urgent_arrangement(source, examples, pattern_readers, limits, route)
 }
 
 // The file for no urgent path. The planner only keeps copies that pay, but with patterns they can
@@ -243,25 +248,25 @@ pub fn arrange(
 fn usual_arrangement(
   source: File,
   examples: [Reader],
-  patterns: [Reader],
+  pattern_readers: [Reader],
   limits: Limits,
 ) -> Arranged {
-  claim result.is_sound(source.bytes, examples, patterns, [], limits)
+  claim result.is_sound(source.bytes, examples, pattern_readers, [], limits)
   spec alone = planner.plan(source, examples, limits).write(source).bytes
-  claim if is_gain(source.bytes, alone, examples, patterns, limits.window) {
+  claim if is_gain(source.bytes, alone, examples, pattern_readers, limits.window) {
     result.bytes != source.bytes
   }
 
-  spec without = search(source, examples, patterns, limits.without_allowance()).bytes
+  spec without = search(source, examples, pattern_readers, limits.without_allowance()).bytes
   claim if limits.allowance == 0 { result.bytes == without }
-  claim if not patterns.is_empty() {
-    not is_worse(result.bytes, without, examples, patterns, none, limits.window)
+  claim if not pattern_readers.is_empty() {
+    not is_worse(result.bytes, without, examples, pattern_readers, none, limits.window)
   }
 
-  allowed = search(source, examples, patterns, limits)
-  if limits.allowance == 0 or patterns.is_empty() { return allowed }
+  allowed = search(source, examples, pattern_readers, limits)
+  if limits.allowance == 0 or pattern_readers.is_empty() { return allowed }
 
-  better_of(allowed, search(source, examples, patterns, limits.without_allowance()))
+  better_of(allowed, search(source, examples, pattern_readers, limits.without_allowance()))
 }
 
 // The file for an urgent path. Copies can change which plan answers it, so the file without them is
@@ -269,27 +274,28 @@ fn usual_arrangement(
 fn urgent_arrangement(
   source: File,
   examples: [Reader],
-  patterns: [Reader],
+  pattern_readers: [Reader],
   limits: Limits,
   route: Route,
 ) -> Arranged {
-  claim result.is_sound(source.bytes, examples, patterns, reader_of(route), limits)
+  claim result.is_sound(source.bytes, examples, pattern_readers, reader_of(route), limits)
   claim result.misses_urgent() == is_missed(result.bytes, route, limits.window)
-  spec first = with_urgent(source, examples, patterns, limits, route).bytes
-  spec second = with_urgent(source, examples, patterns, limits.without_allowance(), route).bytes
+  spec first = with_urgent(source, examples, pattern_readers, limits, route).bytes
+  spec second =
+    with_urgent(source, examples, pattern_readers, limits.without_allowance(), route).bytes
   claim result.bytes
     == if not is_missed(second, route, limits.window)
-        and is_worse(first, second, examples, patterns, route, limits.window) {
+        and is_worse(first, second, examples, pattern_readers, route, limits.window) {
           second
         } else {
           first
         }
 
-  allowed = with_urgent(source, examples, patterns, limits, route)
+  allowed = with_urgent(source, examples, pattern_readers, limits, route)
   if limits.allowance == 0 { return allowed }
 
   // If this misses, it's the usual file for no allowance, and `allowed` is no worse than that.
-  without = with_urgent(source, examples, patterns, limits.without_allowance(), route)
+  without = with_urgent(source, examples, pattern_readers, limits.without_allowance(), route)
   proof fits_any_allowance(source.bytes, without.bytes, without.copies, limits)
   if without.misses_urgent() { allowed } else { better_of(allowed, without) }
 }
@@ -298,23 +304,23 @@ fn urgent_arrangement(
 fn with_urgent(
   source: File,
   examples: [Reader],
-  patterns: [Reader],
+  pattern_readers: [Reader],
   limits: Limits,
   route: Route,
 ) -> Arranged {
-  claim result.is_sound(source.bytes, examples, patterns, reader_of(route), limits)
+  claim result.is_sound(source.bytes, examples, pattern_readers, reader_of(route), limits)
   claim result.misses_urgent() == is_missed(result.bytes, route, limits.window)
   claim if not is_missed(source.bytes, route, limits.window) { not result.misses_urgent() }
-  spec usual_bytes = usual_arrangement(source, examples, patterns, limits).bytes
+  spec usual_bytes = usual_arrangement(source, examples, pattern_readers, limits).bytes
   claim result.bytes == usual_bytes
     or (is_missed(usual_bytes, route, limits.window) and not result.misses_urgent())
 
-  var usual = usual_arrangement(source, examples, patterns, limits)
+  var usual = usual_arrangement(source, examples, pattern_readers, limits)
   usual.urgent = compare(source.bytes, usual.bytes, urgent_readers(route), limits.window)
   if not usual.misses_urgent() { return usual }
 
   if traffic.window_for(source, route) <= limits.window {
-    pinned = search(source, examples, patterns, limits, route)
+    pinned = search(source, examples, pattern_readers, limits, route)
     if pinned.passes() { return pinned }
   }
 
@@ -330,44 +336,44 @@ fn with_urgent(
 fn search(
   source: File,
   examples: [Reader],
-  patterns: [Reader],
+  pattern_readers: [Reader],
   limits: Limits,
   route: Route? = none,
 ) -> Arranged {
-  claim result.is_sound(source.bytes, examples, patterns, reader_of(route), limits)
+  claim result.is_sound(source.bytes, examples, pattern_readers, reader_of(route), limits)
   spec alone = planner.plan(source, examples, limits).write(source).bytes
   spec is_gain_alone =
-    route is none and is_gain(source.bytes, alone, examples, patterns, limits.window)
+    route is none and is_gain(source.bytes, alone, examples, pattern_readers, limits.window)
   claim if is_gain_alone { result.bytes != source.bytes }
 
-  together = planner.plan(source, examples, limits, route, patterns)
-  even = carry_out(together, source, examples, patterns, route, limits)
+  together = planner.plan(source, examples, limits, route, pattern_readers)
+  even = carry_out(together, source, examples, pattern_readers, route, limits)
   if even.passes() { return even }
 
   // With no patterns, that was the examples' own plan.
-  prove if patterns.is_empty() { identical(patterns, []) and not is_gain_alone }
+  prove if pattern_readers.is_empty() { identical(pattern_readers, []) and not is_gain_alone }
 
   proof unchanged_keeps_rules(source, limits)
   var best = even.undone(source)
 
   // Plan for the examples alone, and for nobody but the urgent reader. The records that are left
   // out keep their old order, which may suit the other readers.
-  if not patterns.is_empty() {
+  if not pattern_readers.is_empty() {
     plan = planner.plan(source, examples, limits, route)
-    best = improved(best, plan, source, examples, patterns, route, limits)
+    best = improved(best, plan, source, examples, pattern_readers, route, limits)
   }
 
   if route is not none and not examples.is_empty() {
     plan = planner.plan(source, [], limits, route)
-    best = improved(best, plan, source, examples, patterns, route, limits)
+    best = improved(best, plan, source, examples, pattern_readers, route, limits)
   }
 
   for weights in even.other_weights() {
-    invariant best.is_sound(source.bytes, examples, patterns, reader_of(route), limits)
+    invariant best.is_sound(source.bytes, examples, pattern_readers, reader_of(route), limits)
     invariant if is_gain_alone { best.bytes != source.bytes }
 
-    plan = planner.plan(source, examples, limits, route, patterns, weights)
-    best = improved(best, plan, source, examples, patterns, route, limits)
+    plan = planner.plan(source, examples, limits, route, pattern_readers, weights)
+    best = improved(best, plan, source, examples, pattern_readers, route, limits)
   }
 
   best
@@ -379,19 +385,20 @@ fn improved(
   plan: Layout,
   source: File,
   examples: [Reader],
-  patterns: [Reader],
+  pattern_readers: [Reader],
   route: Route?,
   limits: Limits,
 ) -> Arranged {
-  proved require best.is_sound(source.bytes, examples, patterns, reader_of(route), limits)
-  claim result.is_sound(source.bytes, examples, patterns, reader_of(route), limits)
+  proved require best.is_sound(source.bytes, examples, pattern_readers, reader_of(route), limits)
+  claim result.is_sound(source.bytes, examples, pattern_readers, reader_of(route), limits)
   claim if (old best).bytes != source.bytes { result.bytes != source.bytes }
   spec planned = plan.write(source).bytes
-  claim if route is none and is_gain(source.bytes, planned, examples, patterns, limits.window) {
+  claim if route is none
+      and is_gain(source.bytes, planned, examples, pattern_readers, limits.window) {
     result.bytes != source.bytes
   }
 
-  tried = carry_out(plan, source, examples, patterns, route, limits)
+  tried = carry_out(plan, source, examples, pattern_readers, route, limits)
   if tried.passes() { better_of(best, tried) } else { best }
 }
 
@@ -400,11 +407,11 @@ fn carry_out(
   plan: Layout,
   source: File,
   examples: [Reader],
-  patterns: [Reader],
+  pattern_readers: [Reader],
   route: Route?,
   limits: Limits,
 ) -> Arranged {
-  claim result.is_measured(source.bytes, examples, patterns, reader_of(route), limits)
+  claim result.is_measured(source.bytes, examples, pattern_readers, reader_of(route), limits)
   claim result.bytes == plan.write(source).bytes
 
   written = plan.write(source)
@@ -425,7 +432,7 @@ fn carry_out(
   Arranged {
     copies: rewritten.count() - source.count(),
     examples: compare(source.bytes, rewritten.bytes, examples, limits.window),
-    patterns: compare(source.bytes, rewritten.bytes, patterns, limits.window),
+    pattern_readers: compare(source.bytes, rewritten.bytes, pattern_readers, limits.window),
     urgent: compare(source.bytes, rewritten.bytes, urgent_readers(route), limits.window),
     bytes: take written.bytes,
   }

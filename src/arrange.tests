@@ -12,12 +12,12 @@ fn check_rules(
   nodes: [Node],
   wanted: [Reader],
   limits: Limits,
-  patterns: [Reader] = [],
+  pattern_readers: [Reader] = [],
   urgent: Route? = none,
 ) -> Size {
   bytes = samples.pack(nodes)
   source = file.parse(bytes)
-  outcome = arrange(source, wanted, patterns, limits, urgent)
+  outcome = arrange(source, wanted, pattern_readers, limits, urgent)
   arranged = file.parse(outcome.bytes)
 
   var instances = List.filled(nodes.size, 0)
@@ -42,7 +42,7 @@ fn check_rules(
   }
 
   expect copied_bytes <= limits.allowance and outcome.copies == instances.sum() - nodes.size
-  for readers in [wanted, patterns] {
+  for readers in [wanted, pattern_readers] {
     expect requests.for_each(outcome.bytes, readers, limits.window).sum()
       <= requests.for_each(bytes, readers, limits.window).sum()
   }
@@ -50,9 +50,9 @@ fn check_rules(
   // Unless the file is unchanged, the records that nobody reads come last, in their old order.
   // That's nobody among the examples, if it fell back on their own plan, and an urgent reader may
   // join either plan or have its own.
-  var plans: List<(List<Reader>, Route?)> = [(wanted + patterns, none), (wanted, none)]
+  var plans: List<(List<Reader>, Route?)> = [(wanted + pattern_readers, none), (wanted, none)]
   if urgent is not none {
-    plans += [(wanted + patterns, urgent), (wanted, urgent), ([], urgent)]
+    plans += [(wanted + pattern_readers, urgent), (wanted, urgent), ([], urgent)]
   }
 
   order = List.filled_by(arranged.count(), id => original_of(arranged, id))
@@ -62,7 +62,7 @@ fn check_rules(
     order.last_items(unread.size) == unread
   })
 
-  expect arrange(source, wanted, patterns, limits, urgent).bytes == outcome.bytes
+  expect arrange(source, wanted, pattern_readers, limits, urgent).bytes == outcome.bytes
   outcome.copies
 }
 
@@ -180,7 +180,7 @@ fn choose(
 
   var weight = 4
   while weight <= 16_777_216 {
-    for side, weights in [Weights { examples: weight }, Weights { patterns: weight }] {
+    for side, weights in [Weights { examples: weight }, Weights { pattern_readers: weight }] {
       if risen[1 - side] and not risen[side] { continue }
       plan = planner.plan(source, wanted, limits, route, readers, weights)
       proposals.push((:weighted, plan.write(source).bytes))
@@ -241,7 +241,7 @@ test "neither total rises by one request, however many the other would save" {
   source = file.parse(bytes)
   expect arrange(source, one, many, limits).bytes == bytes
   expect arrange(source, many, one, limits).bytes == bytes
-  expect arrange(source, [], many, limits).patterns.saving() == 1000
+  expect arrange(source, [], many, limits).pattern_readers.saving() == 1000
 }
 
 type Answer = as_usual | planned(Choice) | kept_old | missed
@@ -294,20 +294,20 @@ test "every rule holds with an urgent path, and the first file that serves it is
   route = samples.route(samples.random_links(edit rng, job.nodes))
   needed = traffic.window_for(file.parse(samples.pack(job.nodes)), route)
   limits = Limits { ..job.limits, window: needed + each(-1, 0, 100) }
-  patterns = readers.first_items(each(0, 30))
-  _ = check_rules(job.nodes, job.examples, limits, patterns, route)
-  _ = check_urgent(samples.Job { ..job, limits }, patterns, route)
+  pattern_readers = readers.first_items(each(0, 30))
+  _ = check_rules(job.nodes, job.examples, limits, pattern_readers, route)
+  _ = check_urgent(samples.Job { ..job, limits }, pattern_readers, route)
 }
 
 // The window has room for the root and one of its three records, and at first that's /0.
-fn answer_for(urgent: Int, lines: Str, patterns: Str = "") -> Answer {
+fn answer_for(urgent: Int, lines: Str, pattern_readers: Str = "") -> Answer {
   job = samples.Job {
     nodes: [Node { links: [1, 2, 3] }] + List.filled(3, Node { padding: 100 }),
     examples: examples.parse(lines),
     limits: Limits { window: 200, allowance: 0, copy_limit: 0 },
   }
 
-  check_urgent(job, examples.parse(patterns), samples.route([urgent]))
+  check_urgent(job, examples.parse(pattern_readers), samples.route([urgent]))
 }
 
 test "one request for the urgent path outranks any gain for the others" {
@@ -316,12 +316,12 @@ test "one request for the urgent path outranks any gain for the others" {
   expect answer_for(2, many) == :planned(:all_readers)
   expect answer_for(2, "") == :planned(:all_readers)
   expect answer_for(0, many) == :kept_old
-  expect answer_for(0, "", patterns: many) == :kept_old
+  expect answer_for(0, "", pattern_readers: many) == :kept_old
 }
 
 test "neither total rises by one request for the urgent path's sake" {
   expect answer_for(2, "/0") == :missed
-  expect answer_for(2, "/1", patterns: "/0") == :missed
+  expect answer_for(2, "/1", pattern_readers: "/0") == :missed
 }
 
 test "the urgent path gets a plan for fewer readers if the others would raise a total" {
@@ -331,14 +331,14 @@ test "the urgent path gets a plan for fewer readers if the others would raise a 
   nodes = [Node { links: [1, 2, 3, 4] }, small, Node { padding: 100 }, small, Node {}]
   limits = Limits { window: 228, allowance: 0, copy_limit: 0 }
   many = "/1\n".repeat(100)
-  (lines, patterns, answer) = each(
+  (lines, pattern_readers, answer) = each(
     ("/2", many[..], Answer.planned(:all_readers)),
     ("/0\n/2", many[..], Answer.planned(:examples_alone)),
     (many[..], "/0", Answer.planned(:urgent_alone)),
   )
 
   job = samples.Job { nodes, examples: examples.parse(lines), limits }
-  expect check_urgent(job, examples.parse(patterns), samples.route([3])) == answer
+  expect check_urgent(job, examples.parse(pattern_readers), samples.route([3])) == answer
 }
 
 test "an allowance never gives a worse file than none, whatever else is given" (seed: u32) {
@@ -346,12 +346,12 @@ test "an allowance never gives a worse file than none, whatever else is given" (
   var rng = random.new(seed)
   route = samples.route(samples.random_links(edit rng, job.nodes))
   urgent: Route? = if each(false, true) { route } else { none }
-  patterns = readers.first_items(each(0, 2, 30))
+  pattern_readers = readers.first_items(each(0, 2, 30))
   bytes = samples.pack(job.nodes)
   source = file.parse(bytes)
   ranks = [job.limits, Limits { ..job.limits, allowance: 0 }].map(limits => {
-    saved = arrange(source, job.examples, patterns, limits, urgent).bytes
-    rank_of(saved, job.examples + patterns, urgent, limits.window)
+    saved = arrange(source, job.examples, pattern_readers, limits, urgent).bytes
+    rank_of(saved, job.examples + pattern_readers, urgent, limits.window)
   })
 
   expect ranks[0] <= ranks[1]
@@ -370,12 +370,17 @@ test "a lone reader keeps its place, and a crowd of any size still gains" (seed:
   size = 2 + rng.below(1 << rng.below(11))
   lone = examples.parse("/0")
   crowd = examples.parse(("/1\n/2" + "/0".repeat(8) + "\n").repeat(size))
-  (wanted, patterns) = if rng.chance(0.5) { (lone[..], crowd[..]) } else { (crowd[..], lone[..]) }
+  (wanted, pattern_readers) = if rng.chance(0.5) {
+    (lone[..], crowd[..])
+  } else {
+    (crowd[..], lone[..])
+  }
+
   urgent: Route? = if rng.chance(0.5) { samples.route([3]) } else { none }
   limits = Limits { window: 335, allowance: 1000 * rng.below(2), copy_limit: 1000 }
 
   bytes = samples.pack(crowded_nodes())
-  outcome = arrange(file.parse(bytes), wanted, patterns, limits, urgent)
+  outcome = arrange(file.parse(bytes), wanted, pattern_readers, limits, urgent)
   expect requests.for_each(outcome.bytes, lone, limits.window) == [1]
   expect requests.for_each(outcome.bytes, crowd[..2], limits.window) == [2, 2]
   expect not outcome.misses_urgent()
@@ -399,7 +404,7 @@ test "it's a weighted plan that does that, and every rule holds of it" {
 test "on random files, repeating an example 5,000 times finds no gain that's missed without it" {
   var gains = 0
   for seed in 0..60 {
-    (job, patterns) = random_job_with_patterns(u32(seed))
+    (job, pattern_readers) = random_job_with_patterns(u32(seed))
     lone = job.examples.first_items(1)
 
     // A file that suits the example already is the hardest to improve without slowing it.
@@ -407,9 +412,9 @@ test "on random files, repeating an example 5,000 times finds no gain that's mis
     suited = arrange(file.parse(bytes), lone, [], job.limits).bytes
     source = file.parse(suited)
     repeated = List.filled(5000, copy lone).flat_map(each => each)
-    tricked = planner.plan(source, repeated + patterns, job.limits).write(source).bytes
-    if helps(suited, tricked, [lone, patterns], job.limits.window) {
-      expect arrange(source, lone, patterns, job.limits).is_better()
+    tricked = planner.plan(source, repeated + pattern_readers, job.limits).write(source).bytes
+    if helps(suited, tricked, [lone, pattern_readers], job.limits.window) {
+      expect arrange(source, lone, pattern_readers, job.limits).is_better()
       gains += 1
     }
   }

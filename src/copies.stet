@@ -6,8 +6,8 @@ import ./traffic { Node, Traffic }
 // A copy of a node, on a page.
 data Placement { page: Size, node: Node }
 
-// Copies that together would save each of some readers the request for one page.
-data Wish { placements: List<Placement>, readers: Int, size: Size }
+// Copies that together would save the request for one page, and the demand of those who would gain.
+data Wish { placements: List<Placement>, demand: Int, size: Size }
 
 // A copy can lead on to a record that's worth copying in its turn, so this goes round a few times.
 const max_rounds = 4
@@ -45,9 +45,9 @@ fn has_room(paged: Paging, traffic: Traffic, placements: [Placement], window: In
 // from. The best wishes are first, and each one's placements are in order of their pages.
 fn wishes(paged: Paging, traffic: Traffic, is_candidate: [Bool]) -> List<Wish> {
   var counts = Map<List<Placement>, Int>(), reads = List<(Size, Placement)>()
-  for reader, example in traffic.examples {
+  for reader, walks in traffic.walks {
     reads.clear()
-    for walk in example {
+    for walk in walks {
       var here = root_page, came_from = root_page
       for node in walk {
         next = paged.target(here, node)
@@ -65,10 +65,10 @@ fn wishes(paged: Paging, traffic: Traffic, is_candidate: [Bool]) -> List<Wish> {
     }
   }
 
-  var found = counts.map((placements, readers) => {
-    Wish { placements, readers, size: placements.sum(each => traffic.sizes[each.node]) }
+  var found = counts.map((placements, demand) => {
+    Wish { placements, demand, size: placements.sum(each => traffic.sizes[each.node]) }
   })
 
-  found.sort_by(wish => -F64(wish.readers) / F64(wish.size))
+  found.sort_by(wish => -F64(wish.demand) / F64(wish.size))
   found
 }

@@ -18,35 +18,36 @@ pub const max_names = 100_000_000
 pub data TooManyTries { line: Size }
 pub data TooManyNames { line: Size }
 
-// Returns each pattern's readers. The bytes have to be a well-formed file.
+// Returns each line's readers. The bytes have to be a well-formed file.
 pub fn readers(
   bytes: [u8],
-  all: [Pattern],
-  limit: Size = max_tries,
+  lines: [Pattern],
+  try_limit: Size = max_tries,
   name_limit: Size = max_names,
 ) -> List<List<Reader>> fails TooManyTries | TooManyNames {
   proved require file.is_well_formed(bytes)
   claim if succeeds {
-    result.size == all.size
-      and every number, pattern in all { filling.are_readers(bytes, pattern.steps, result[number]) }
+    result.size == lines.size and every number, pattern in lines {
+      filling.are_readers(bytes, pattern.steps, result[number])
+    }
   }
 
   // This comes first, so that patterns which stand for far too much can't fill the memory.
   var tries = 0, names = 0
-  for pattern in all {
+  for pattern in lines {
     var search = Search(bytes, pattern.steps)
     names_each = name_count(pattern.steps)
     while not search.is_over() {
       if search.is_filled() { names += names_each }
       if names > name_limit { fail TooManyNames { line: pattern.line } }
       search.advance()
-      if tries + search.tries > limit { fail TooManyTries { line: pattern.line } }
+      if tries + search.tries > try_limit { fail TooManyTries { line: pattern.line } }
     }
 
     tries += search.tries
   }
 
-  all.map(pattern => readers_of(bytes, pattern.steps))
+  lines.map(pattern => readers_of(bytes, pattern.steps))
 }
 
 // How many names each of a line's readers has. A bare / counts as one.

@@ -11,8 +11,8 @@ fn looping(names: [Str]) -> List<u8> {
   }
 }
 
-fn expanded(bytes: [u8], lines: Str, limit: Size = max_tries) -> List<Reader> {
-  readers(bytes, patterns.parse(lines), limit).flat_map(found => found)
+fn expanded(bytes: [u8], lines: Str, try_limit: Size = max_tries) -> List<Reader> {
+  readers(bytes, patterns.parse(lines), try_limit).flat_map(found => found)
 }
 
 test "blanks are filled from left to right, in order of their names' bytes" {
@@ -53,7 +53,7 @@ test "the same word stands for the same name, and not just the same value" {
 }
 
 test "a line with no blanks is one reader, if all of its paths find something" {
-  found = readers(looping(["a"]), patterns.parse("/a/a /\n/a /b\n/"), limit: 0)
+  found = readers(looping(["a"]), patterns.parse("/a/a /\n/a /b\n/"), try_limit: 0)
   expect found == [examples.parse("/a/a /"), [], examples.parse("/")]
 }
 

@@ -1,7 +1,7 @@
 // Cuts the dominator tree into groups that each fit in one request.
 //
-// An example pays once for each group that it enters, and always enters by the group's top node. So
-// a grouping costs the sum of its top nodes' readers. Taking the busiest nodes first does badly at
+// A reader pays once for each group that it enters, and always enters by the group's top node. So
+// a grouping costs the sum of its top nodes' demands. Taking the busiest nodes first does badly at
 // that: it's no use to fetch a directory early if its entries then need a request of their own.
 // So one pass from the leaves up works out what each node really saves by joining its parent's
 // group, and one from the root down fills the groups.
@@ -59,7 +59,7 @@ fn appraise(traffic: Traffic, tree: Graph, capacity: Int) -> List<Worth> {
     below = best_that_fit(below, capacity - traffic.sizes[node])
 
     // A node that joins its parent saves its readers a request, and gives up a group of its own.
-    saving = traffic.readers[node] - below.sum(bundle => bundle.saving)
+    saving = traffic.demands[node] - below.sum(bundle => bundle.saving)
     var own = Bundle { saving, size: traffic.sizes[node] }, absorbed = 0
     while below.get(absorbed) is some(next) and next.density() >= own.density() {
       own = Bundle { saving: own.saving + next.saving, size: own.size + next.size }

@@ -4,8 +4,9 @@ import ./samples
 
 // The groups, as records' ids.
 fn grouped(nodes: [samples.Node], lines: Str, capacity: Int) -> List<List<Size>> {
-  read = samples.traffic_of(nodes, lines)
-  split(read, read.dominator_tree(), capacity, capacity).map(group => group.map(n => read.ids[n]))
+  traffic = samples.traffic_of(nodes, lines)
+  split(traffic, traffic.dominator_tree(), capacity, capacity)
+    .map(group => group.map(n => traffic.ids[n]))
 }
 
 test "a busy directory stays with its entries, and the room goes to a record that saves a request" {
@@ -37,30 +38,30 @@ test "every node is in one group, and every group fits" (seed: u32) {
   var rng = random.new(seed)
   nodes = samples.random_nodes(edit rng)
   bytes = samples.pack(nodes)
-  read = Traffic(file.parse(bytes), samples.random_examples(edit rng, nodes))
+  traffic = Traffic(file.parse(bytes), samples.random_examples(edit rng, nodes))
   capacity = rng.below(500)
-  groups = split(read, read.dominator_tree(), capacity - 24, capacity)
+  groups = split(traffic, traffic.dominator_tree(), capacity - 24, capacity)
 
   expect groups[0][0] == root
-  expect groups.flat_map(group => group).sorted() == List.filled_by(read.ids.size, node => node)
+  expect groups.flat_map(group => group).sorted() == List.filled_by(traffic.ids.size, node => node)
   for number, group in groups {
-    size = group.sum(node => read.sizes[node]) + if number == 0 { 24 } else { 0 }
+    size = group.sum(node => traffic.sizes[node]) + if number == 0 { 24 } else { 0 }
     expect group.size == 1 or size <= capacity
   }
 }
 
 // Tries every way to cut a tree, and returns the fewest requests.
-fn least_cost(read: Traffic, tree: Graph, capacity: Int) -> Int {
+fn least_cost(traffic: Traffic, tree: Graph, capacity: Int) -> Int {
   var least = Int.max_value()
   for cuts in 0..1 << (tree.node_count - 1) {
     var tops = List.filled(tree.node_count, root), sizes = List.filled(tree.node_count, 0), cost = 0
     for node in 0..tree.node_count {
       if node == root or (cuts >> (node - 1)) & 1 == 1 {
         tops[node] = node
-        cost += read.readers[node]
+        cost += traffic.demands[node]
       }
 
-      sizes[tops[node]] += read.sizes[node]
+      sizes[tops[node]] += traffic.sizes[node]
       for child in tree.successors(node) { tops[child] = tops[node] }
     }
 
@@ -80,10 +81,10 @@ test "over many small trees, it comes within 2% of the best there is" {
     }
 
     bytes = samples.pack(nodes)
-    read = Traffic(file.parse(bytes), samples.random_examples(edit rng, nodes))
-    tree = read.dominator_tree()
-    total += split(read, tree, 300, 300).sum(group => read.readers[group[0]])
-    best += least_cost(read, tree, 300)
+    traffic = Traffic(file.parse(bytes), samples.random_examples(edit rng, nodes))
+    tree = traffic.dominator_tree()
+    total += split(traffic, tree, 300, 300).sum(group => traffic.demands[group[0]])
+    best += least_cost(traffic, tree, 300)
   }
 
   expect best <= total and total * 100 <= best * 102

@@ -41,18 +41,18 @@ pub fn Paging.add_copy(edit self, traffic: Traffic, page: Size, node: Node) {
   @sizes[page] += traffic.sizes[node]
 }
 
-// How many readers would save a request if one page came along with another.
-data Succession { from: Size, to: Size, readers: Int }
+// Two pages, and the demand of the readers who would save a request if `to` came along with `from`.
+data Succession { from: Size, to: Size, demand: Int }
 
 // A reader that needs a new page could have had it with the last one that it fetched, or with the
 // one that links to it. The result has those that save the most for their size first.
 fn Paging.successions(self, traffic: Traffic) -> List<Succession> {
   var counts = Map<(Size, Size), Int>(), last_reader = List<Size?>.filled(@pages.size, none)
-  for reader, example in traffic.examples {
+  for reader, walks in traffic.walks {
     weight = traffic.weights[reader]
     last_reader[root_page] = reader
     var last_fetched = root_page
-    for walk in example {
+    for walk in walks {
       var here = root_page
       for node in walk {
         next = @target(here, node)
@@ -68,8 +68,8 @@ fn Paging.successions(self, traffic: Traffic) -> List<Succession> {
     }
   }
 
-  var found = counts.map(((from, to), readers) => Succession { from, to, readers })
-  found.sort_by(each => -F64(each.readers) / F64(@sizes[each.to]))
+  var found = counts.map(((from, to), demand) => Succession { from, to, demand })
+  found.sort_by(each => -F64(each.demand) / F64(@sizes[each.to]))
   found
 }
 

@@ -11,7 +11,7 @@ import ./layout { Layout, Page }
 import ./lookup { Route }
 import ./paging { Paging }
 import ./requests { Cache, Window }
-import ./traffic { Traffic, Weights }
+import ./traffic { Traffic, Weights, root }
 
 pub data Limits {
   window: Window,
@@ -23,7 +23,7 @@ pub fn Limits.without_allowance(self) -> Limits { Limits { ..self, allowance: 0 
 
 // How full to make the groups, in eighths of the window. Smaller ones leave room for copies, and
 // give more freedom to merge them. Which is best depends on the file, so each is tried.
-const fillings = [8, 7, 6, 4, 2]
+const eighths_to_try = [8, 7, 6, 4, 2]
 
 data Proposal { pages: List<Page>, requests: Int, size: Size }
 
@@ -33,23 +33,23 @@ pub fn plan(
   examples: [Reader],
   limits: Limits,
   urgent: Route? = none,
-  patterns: [Reader] = [],
+  pattern_readers: [Reader] = [],
   weights: Weights = Weights {},
 ) -> Layout {
-  read = Traffic(source, examples, urgent, patterns, weights)
-  tree = read.dominator_tree()
-  is_candidate = candidates(source, read, limits)
-  proposals = parallel.map(fillings, eighths => {
-    propose(source, read, tree, is_candidate, limits, capacity: limits.window * eighths / 8)
+  traffic = Traffic(source, examples, urgent, pattern_readers, weights)
+  tree = traffic.dominator_tree()
+  is_candidate = candidates(source, traffic, limits)
+  proposals = parallel.map(eighths_to_try, eighths => {
+    propose(source, traffic, tree, is_candidate, limits, capacity: limits.window * eighths / 8)
   })
 
   Layout(source, best(proposals).pages)
 }
 
 // For each node, whether a copy of it is allowed and might help.
-fn candidates(source: File, read: Traffic, limits: Limits) -> List<Bool> {
-  var is_candidate = read.shared()
-  for node, id in read.ids {
+fn candidates(source: File, traffic: Traffic, limits: Limits) -> List<Bool> {
+  var is_candidate = traffic.shared()
+  for node, id in traffic.ids {
     is_allowed = audit.may_copy(source.record(id), min(limits.copy_limit, limits.allowance))
     if not is_allowed { is_candidate[node] = false }
   }
@@ -60,52 +60,52 @@ fn candidates(source: File, read: Traffic, limits: Limits) -> List<Bool> {
 // Copies are only kept if they do better than using their room for more merging.
 fn propose(
   source: File,
-  read: Traffic,
+  traffic: Traffic,
   tree: Graph,
   is_candidate: [Bool],
   limits: Limits,
   capacity: Int,
 ) -> Proposal {
   window = limits.window
-  grouped = Paging(read, groups.split(read, tree, window - file.header_size, capacity))
-  without_copies = finish(source, read, grouped.merged(read, window, window), window)
+  grouped = Paging(traffic, groups.split(traffic, tree, window - file.header_size, capacity))
+  without_copies = finish(source, traffic, grouped.merged(traffic, window, window), window)
   if not is_candidate.has(true) { return without_copies }
 
-  var paged = grouped.merged(read, capacity, window)
-  copies.add(edit paged, read, is_candidate, window, limits.allowance)
-  best([without_copies, finish(source, read, paged, window)])
+  var paged = grouped.merged(traffic, capacity, window)
+  copies.add(edit paged, traffic, is_candidate, window, limits.allowance)
+  best([without_copies, finish(source, traffic, paged, window)])
 }
 
 fn best(proposals: [Proposal]) -> Proposal {
   proposals.min_by(each => (each.requests, each.size)) else panic("there's always a proposal")
 }
 
-fn finish(source: File, read: Traffic, paged: Paging, window: Window) -> Proposal {
-  pages = paged.ordered(read).map(page => Page {
-    originals: page.originals.map(node => read.ids[node]),
-    copies: page.copies.map(node => read.ids[node]),
+fn finish(source: File, traffic: Traffic, paged: Paging, window: Window) -> Proposal {
+  pages = paged.ordered(traffic).map(page => Page {
+    originals: page.originals.map(node => traffic.ids[node]),
+    copies: page.copies.map(node => traffic.ids[node]),
   })
 
   laid_out = Layout(source, pages)
-  Proposal { pages, requests: predicted_requests(read, laid_out, window), size: laid_out.size }
+  Proposal { pages, requests: predicted_requests(traffic, laid_out, window), size: laid_out.size }
 }
 
 // Counts the requests, by their readers' weights, without writing the file.
-fn predicted_requests(read: Traffic, laid_out: Layout, window: Window) -> Int {
-  start = laid_out.original(read.ids[traffic.root])
+fn predicted_requests(traffic: Traffic, laid_out: Layout, window: Window) -> Int {
+  start = laid_out.original(traffic.ids[root])
   var total = 0
-  for number, example in read.examples {
+  for reader, walks in traffic.walks {
     var cache = Cache(window)
-    cache.read_record(start.offset, read.sizes[traffic.root])
-    for walk in example {
+    cache.read_record(start.offset, traffic.sizes[root])
+    for walk in walks {
       var here = start
       for node in walk {
-        here = laid_out.target(here.page, read.ids[node])
-        cache.read_record(here.offset, read.sizes[node])
+        here = laid_out.target(here.page, traffic.ids[node])
+        cache.read_record(here.offset, traffic.sizes[node])
       }
     }
 
-    total += cache.requests * read.weights[number]
+    total += cache.requests * traffic.weights[reader]
   }
 
   total

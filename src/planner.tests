@@ -77,14 +77,15 @@ test "an urgent path takes one request just if it fits, whoever else wants the r
 test "a weight gives the plan that repeating those readers would" (seed: u32) {
   var rng = random.new(seed)
   job = samples.random_job(edit rng, seed)
-  patterns = samples.random_examples(edit rng, job.nodes)
+  pattern_readers = samples.random_examples(edit rng, job.nodes)
   route = samples.route(samples.random_links(edit rng, job.nodes))
   urgent: Route? = if rng.chance(0.5) { route } else { none }
-  weights = Weights { examples: 1 + rng.below(5), patterns: 1 + rng.below(5) }
-  repeated = List.filled(weights.examples, job.examples) + List.filled(weights.patterns, patterns)
+  weights = Weights { examples: 1 + rng.below(5), pattern_readers: 1 + rng.below(5) }
+  repeated = List.filled(weights.examples, job.examples)
+    + List.filled(weights.pattern_readers, pattern_readers)
 
   bytes = samples.pack(job.nodes)
   source = file.parse(bytes)
-  expect plan(source, job.examples, job.limits, urgent, patterns, weights).write(source)
+  expect plan(source, job.examples, job.limits, urgent, pattern_readers, weights).write(source)
     == plan(source, repeated.flat_map(each => each), job.limits, urgent).write(source)
 }

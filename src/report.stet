@@ -18,7 +18,7 @@ pub fn text(arranged: Arranged, old_size: Size, limits: Limits, has_patterns: Bo
   var report = unicode.format_table(rows, [:left, :right, :right])
   report.add("\nExamples: {fewer.with_commas()} faster, {more.with_commas()} slower, ")
   report.add("{(before.size - fewer - more).with_commas()} the same.\n")
-  if has_patterns { report.add(patterns_line(arranged.patterns)) }
+  if has_patterns { report.add(patterns_line(arranged.pattern_readers)) }
   if not arranged.urgent.before.is_empty() { report.add(urgent_line(arranged.urgent)) }
   if not arranged.is_better() {
     report.add("No better arrangement was found, so the new file is the same as the old.\n")
@@ -74,7 +74,7 @@ test "an example that got slower is owned up to" {
     bytes: List.filled(1100, u8(0)),
     copies: 2,
     examples: Counts { before: [1000, 2, 3], after: [4, 3, 3] },
-    patterns: Counts { before: [], after: [] },
+    pattern_readers: Counts { before: [], after: [] },
     urgent: Counts { before: [], after: [] },
   }
 

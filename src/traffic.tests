@@ -10,8 +10,8 @@ test "nodes are the records that are read, and a shared one hangs from where its
   ]
   found = samples.traffic_of(nodes, "/0/0 /0/0/0/1\n/1/0\n/1/9/0")
   expect found.ids == [0, 4, 2, 3]
-  expect found.readers == [3, 1, 2, 3]
-  expect found.examples[0][1] == [1, 2, 0, 3] and found.examples[2][0] == [3]
+  expect found.demands == [3, 1, 2, 3]
+  expect found.walks[0][1] == [1, 2, 0, 3] and found.walks[2][0] == [3]
   expect found.dominator_tree().successors(root).sorted() == [1, 2, 3]
 }
 

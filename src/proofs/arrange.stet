@@ -36,13 +36,13 @@ spec fn Arranged.is_measured(
   self,
   before: [u8],
   examples: [Reader],
-  patterns: [Reader],
+  pattern_readers: [Reader],
   urgent: [Reader],
   limits: Limits,
 ) -> Bool {
   keeps_rules(before, @bytes, @copies, limits)
     and @examples.compares(before, @bytes, examples, limits.window)
-    and @patterns.compares(before, @bytes, patterns, limits.window)
+    and @pattern_readers.compares(before, @bytes, pattern_readers, limits.window)
     and @urgent.compares(before, @bytes, urgent, limits.window)
 }
 
@@ -51,16 +51,16 @@ spec fn Arranged.is_sound(
   self,
   before: [u8],
   examples: [Reader],
-  patterns: [Reader],
+  pattern_readers: [Reader],
   urgent: [Reader],
   limits: Limits,
 ) -> Bool {
-  @is_measured(before, examples, patterns, urgent, limits)
+  @is_measured(before, examples, pattern_readers, urgent, limits)
     and (@bytes == before
       or (@examples.after.sum() <= @examples.before.sum()
-        and @patterns.after.sum() <= @patterns.before.sum()
+        and @pattern_readers.after.sum() <= @pattern_readers.before.sum()
         and (@examples.after.sum() < @examples.before.sum()
-          or @patterns.after.sum() < @patterns.before.sum()
+          or @pattern_readers.after.sum() < @pattern_readers.before.sum()
           or @urgent.after.sum() <= 1 < @urgent.before.sum())))
 }
 
