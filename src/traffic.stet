@@ -34,51 +34,33 @@ pub fn Traffic.new(
   pattern_readers: [Reader] = [],
   weighting: Weights = Weights {},
 ) -> Traffic {
-  var walks = walks_of(source, examples), weights = List.filled(examples.size, weighting.examples)
-  walks.append(walks_of(source, pattern_readers))
-  weights.grow_by(pattern_readers.size, weighting.pattern_readers)
+  var numbering = Numbering(source), walks = List<List<Walk>>(), weights = List<Size>()
   if urgent is some(route) {
-    walks.insert(0, [passed(source, route)])
-    weights.insert(0, 1)
+    walks.append(numbering.follow(source, [Reader { routes: [route] }]))
+    weights.push(1)
   }
 
-  var ids: List<Id> = [source.root], demands: List<Size> = [weights.sum()]
-  var nodes = List<Node?>.filled(source.count(), none), last_reader: List<Size?> = [none]
-  nodes[source.root] = root
-  for reader, edit own_walks in walks {
-    for edit walk in own_walks {
-      for edit step in walk {
-        node = nodes[step] else ids.size
-        if node == ids.size {
-          nodes[step] = node
-          ids.push(step)
-          demands.push(0)
-          last_reader.push(none)
-        }
+  // Only the root and the urgent path have been numbered so far.
+  pinned: List<Node> = List.filled_by(numbering.ids.size, node => node)
 
-        if node != root and last_reader[node] != reader { demands[node] += weights[reader] }
-        last_reader[node] = reader
-        step = node
-      }
-    }
-  }
+  walks.append(numbering.follow(source, examples))
+  weights.grow_by(examples.size, weighting.examples)
+  walks.append(numbering.follow(source, pattern_readers))
+  weights.grow_by(pattern_readers.size, weighting.pattern_readers)
 
-  var pinned = Set.of([root])
-  if urgent is not none { pinned.extend(walks[0][0]) }
-
+  ids = take numbering.ids
   sizes = ids.map(id => source.size_of(id))
-  Traffic { walks, weights, pinned: pinned.keys(), ids, sizes, demands }
+  demands = demands_of(walks, weights, ids.size)
+  Traffic { walks, weights, pinned, ids, sizes, demands }
 }
 
 // The smallest window that could answer this lookup in one request.
 pub fn window_for(source: File, route: Route) -> Int {
-  file.header_size + Traffic(source, [], route).sizes.sum()
+  ids = Set.of([source.root] + passed(source, route))
+  file.header_size + ids.keys().sum(id => source.size_of(id))
 }
 
-fn walks_of(source: File, readers: [Reader]) -> List<List<Walk>> {
-  parallel.map(readers, reader => reader.routes.map(route => passed(source, route)))
-}
-
+// The records that a path passes, after the root. It stops at a missing link.
 fn passed(source: File, route: Route) -> List<Id> {
   var ids = List<Id>(), here = source.root
   for name in route {
@@ -87,6 +69,57 @@ fn passed(source: File, route: Route) -> List<Id> {
   }
 
   ids
+}
+
+// The nodes that records have been given so far.
+type Numbering {
+  ids: List<Id>,       // by node
+  nodes: List<Node?>,  // by record
+}
+
+fn Numbering.new(source: File) -> Numbering {
+  var nodes = List<Node?>.filled(source.count(), none)
+  nodes[source.root] = root
+  Numbering { ids: [source.root], nodes }
+}
+
+// Returns each reader's walks. All the cores find the records, which then have to be numbered in
+// order. Each id is overwritten with its node, since there can be 100 million of them, and a second
+// set of lists would take gigabytes.
+fn Numbering.follow(edit self, source: File, readers: [Reader]) -> List<List<Walk>> {
+  var walks = parallel.map(readers, reader => reader.routes.map(route => passed(source, route)))
+  for edit own in walks {
+    for edit walk in own {
+      for edit step in walk { step = @node_for(step) }
+    }
+  }
+
+  walks
+}
+
+fn Numbering.node_for(edit self, id: Id) -> Node {
+  if @nodes[id] is some(node) { return node }
+
+  node = @ids.size
+  @nodes[id] = node
+  @ids.push(id)
+  node
+}
+
+// Everyone reads the root. A reader counts once for any other node, however often it passes.
+fn demands_of(walks: [List<Walk>], weights: [Size], node_count: Size) -> List<Size> {
+  var demands = List<Size>.filled(node_count, 0), last_reader = List<Size?>.filled(node_count, none)
+  demands[root] = weights.sum()
+  for reader, own in walks {
+    for walk in own {
+      for node in walk {
+        if node != root and last_reader[node] != reader { demands[node] += weights[reader] }
+        last_reader[node] = reader
+      }
+    }
+  }
+
+  demands
 }
 
 // A node's parent in this tree is the nearest node that every way to it passes. So whoever reads a
