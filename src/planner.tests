@@ -1,5 +1,5 @@
 import random
-import ./samples { Node }
+import ./samples { Node, Sample }
 
 // Four branches, which can't share a window of 300 bytes, all lead to one record and on to another.
 // Those two have 28 and 55 bytes, and the root leaves no room for them.
@@ -35,15 +35,16 @@ test "nothing is copied if readers would still have to fetch a writable or large
   expect outcome(Node { padding: 40 }, 10_000, copy_limit: 54) == (26, 0)
 }
 
-fn check_plan(nodes: [Node], wanted: [Reader], limits: Limits) {
+fn check_plan(sample: Sample) {
+  Sample { nodes, examples: wanted, limits, .. } = sample
   bytes = samples.pack(nodes)
   source = file.parse(bytes)
   laid_out = plan(source, wanted, limits)
   count = requests.for_each(laid_out.write(source).bytes, wanted, limits.window).sum()
   expect predicted_requests(Traffic(source, wanted), laid_out, limits.window) == count
 
-  plain = plan(source, wanted, Limits { ..limits, allowance: 0 }).write(source)
-  expect count <= requests.for_each(plain.bytes, wanted, limits.window).sum()
+  plain = sample.without_allowance().planned(source)
+  expect count <= requests.for_each(plain, wanted, limits.window).sum()
 }
 
 test "the prediction is exact, and an allowance never makes things worse" (seed: u32) {
@@ -51,41 +52,45 @@ test "the prediction is exact, and an allowance never makes things worse" (seed:
   nodes = samples.random_nodes(edit rng)
   wanted = samples.random_examples(edit rng, nodes)
   limits = Limits { window: 1 + rng.below(500), allowance: rng.below(1000), copy_limit: 200 }
-  check_plan(nodes, wanted, limits)
+  check_plan(Sample { nodes, limits, examples: wanted })
 }
 
 test "the same is true of files in which copies pay" (seed: u32) {
-  job = samples.random_job_with_copies(seed)
-  check_plan(job.nodes, job.examples, job.limits)
+  check_plan(samples.random_sample_with_copies(seed))
 }
 
 test "an urgent path takes one request just if it fits, whoever else wants the room" (seed: u32) {
   var rng = random.new(seed)
-  job = samples.random_job(edit rng, seed)
-  bytes = samples.pack(job.nodes)
+  sample = samples.random_sample(edit rng, seed)
+  bytes = samples.pack(sample.nodes)
   source = file.parse(bytes)
-  links = samples.random_links(edit rng, job.nodes)
-  needed = 24 + Set.of(samples.passed(job.nodes, links)).keys().sum(id => source.size_of(id))
+  links = samples.random_links(edit rng, sample.nodes)
+  needed = 24 + Set.of(samples.passed(sample.nodes, links)).keys().sum(id => source.size_of(id))
   window = needed + each(-1, 0, 1, 60, 300)
 
-  route = samples.route(links)
-  written = plan(source, job.examples, Limits { ..job.limits, window }, route).write(source)
-  counts = requests.for_each(written.bytes, [Reader { routes: [route] }], window)
+  hurried = Sample {
+    ..sample,
+    limits: Limits { ..sample.limits, window },
+    urgent: samples.route(links),
+  }
+
+  counts = requests.for_each(hurried.planned(source), hurried.urgent_readers(), window)
   expect (counts == [1]) == (needed <= window)
 }
 
 test "a weight gives the plan that repeating those readers would" (seed: u32) {
   var rng = random.new(seed)
-  job = samples.random_job(edit rng, seed)
-  pattern_readers = samples.random_examples(edit rng, job.nodes)
-  route = samples.route(samples.random_links(edit rng, job.nodes))
+  sample = samples.random_sample(edit rng, seed)
+  pattern_readers = samples.random_examples(edit rng, sample.nodes)
+  route = samples.route(samples.random_links(edit rng, sample.nodes))
   urgent: Route? = if rng.chance(0.5) { route } else { none }
   weights = Weights { examples: 1 + rng.below(5), pattern_readers: 1 + rng.below(5) }
-  repeated = List.filled(weights.examples, job.examples)
+  repeated = List.filled(weights.examples, sample.examples)
     + List.filled(weights.pattern_readers, pattern_readers)
 
-  bytes = samples.pack(job.nodes)
+  bytes = samples.pack(sample.nodes)
   source = file.parse(bytes)
-  expect plan(source, job.examples, job.limits, urgent, pattern_readers, weights).write(source)
-    == plan(source, repeated.flat_map(each => each), job.limits, urgent).write(source)
+  expect plan(source, sample.examples, sample.limits, urgent, pattern_readers, weights)
+      .write(source)
+    == plan(source, repeated.flat_map(each => each), sample.limits, urgent).write(source)
 }

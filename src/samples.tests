@@ -2,11 +2,11 @@
 import json
 import random
 import ./examples { Reader }
-import ./file
+import ./file { File }
 import ./listing
 import ./lookup { Route }
 import ./planner { Limits }
-import ./traffic { Traffic }
+import ./traffic { Traffic, Weights }
 
 // A record, whose links are named "0", "1" and so on. The first one in a list is the root.
 pub data Node { links: List<Int> = [], padding: Size = 0, is_writable: Bool = false }
@@ -86,26 +86,46 @@ fn random_sharing_nodes(edit rng: random.Rng, window: Int) -> List<Node> {
   nodes + [Node { links: [first_shared], padding: rng.below(100) }]
 }
 
-// A file, its examples and the limits to arrange it by.
-pub data Job { nodes: List<Node>, examples: List<Reader>, limits: Limits }
+// A file, its readers and the limits to arrange it by.
+pub data Sample {
+  nodes: List<Node>,
+  limits: Limits,
+  examples: List<Reader> = [],
+  pattern_readers: List<Reader> = [],
+  urgent: Route? = none,
+}
+
+pub fn Sample.urgent_readers(self) -> List<Reader> {
+  route = @urgent else return []
+  [Reader { routes: [route] }]
+}
+
+pub fn Sample.without_allowance(self) -> Sample {
+  Sample { ..self, limits: Limits { ..@limits, allowance: 0 } }
+}
+
+// The planner's own file for these readers, whether or not it's a gain.
+pub fn Sample.planned(self, source: File, weights: Weights = Weights {}) -> List<u8> {
+  planner.plan(source, @examples, @limits, @urgent, @pattern_readers, weights).write(source).bytes
+}
 
 // Most of these lead to copies, and either limit often stops another.
-pub fn random_job_with_copies(seed: u32) -> Job {
+pub fn random_sample_with_copies(seed: u32) -> Sample {
   var rng = random.new(seed)
   window = 400 + rng.below(400)
   nodes = random_sharing_nodes(edit rng, window)
   wanted = random_examples(edit rng, nodes) + random_examples(edit rng, nodes)
   limits = Limits { window, allowance: 30 + rng.below(400), copy_limit: 40 + rng.below(40) }
-  Job { nodes, examples: wanted, limits }
+  Sample { nodes, examples: wanted, limits }
 }
 
 // Half of these are made for copies to pay, and half have any shape.
-pub fn random_job(edit rng: random.Rng, seed: u32) -> Job {
-  if rng.chance(0.5) { return random_job_with_copies(seed) }
+pub fn random_sample(edit rng: random.Rng, seed: u32) -> Sample {
+  if rng.chance(0.5) { return random_sample_with_copies(seed) }
 
   nodes = random_nodes(edit rng)
   limits = Limits { window: 1 + rng.below(500), allowance: rng.below(400), copy_limit: 100 }
-  Job { examples: random_examples(edit rng, nodes), nodes, limits }
+  Sample { examples: random_examples(edit rng, nodes), nodes, limits }
 }
 
 // A lookup that sometimes ends with a link that isn't there.
