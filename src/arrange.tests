@@ -1,12 +1,8 @@
 import random
 import ./model { Choice }
 import ./samples { Node, Sample }
-import ./traffic { Traffic }
 
-fn arranged(bytes: [u8], sample: Sample) -> Arranged {
-  Sample { examples, pattern_readers, limits, urgent, .. } = sample
-  arrange(file.parse(bytes), examples, pattern_readers, limits, urgent)
-}
+fn arranged(bytes: [u8], sample: Sample) -> Arranged { arrange(sample.job(file.parse(bytes))) }
 
 // A sample with a second set of readers, to stand for the patterns'.
 fn random_sample_with_patterns(seed: u32) -> Sample {
@@ -74,7 +70,7 @@ fn check_rules(sample: Sample) -> Size {
 
   order = List.filled_by(saved.count(), id => original_of(saved, id))
   expect outcome.bytes == bytes or plans.any(((readers, route)) => {
-    read = Traffic(source, readers, route).ids
+    read = samples.traffic_of(nodes, readers, route).ids
     unread = List.filled_by(nodes.size, id => id).filter(id => not read.has(id))
     order.last_items(unread.size) == unread
   })

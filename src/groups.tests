@@ -1,10 +1,10 @@
 import random
-import ./file
+import ./examples
 import ./samples
 
 // The groups, as records' ids.
 fn grouped(nodes: [samples.Node], lines: Str, capacity: Int) -> List<List<Size>> {
-  traffic = samples.traffic_of(nodes, lines)
+  traffic = samples.traffic_of(nodes, examples.parse(lines))
   split(traffic, traffic.dominator_tree(), capacity, capacity)
     .map(group => group.map(n => traffic.ids[n]))
 }
@@ -37,8 +37,7 @@ test "a long chain is cut into as few groups as it can be" {
 test "every node is in one group, and every group fits" (seed: u32) {
   var rng = random.new(seed)
   nodes = samples.random_nodes(edit rng)
-  bytes = samples.pack(nodes)
-  traffic = Traffic(file.parse(bytes), samples.random_examples(edit rng, nodes))
+  traffic = samples.traffic_of(nodes, samples.random_examples(edit rng, nodes))
   capacity = rng.below(500)
   groups = split(traffic, traffic.dominator_tree(), capacity - 24, capacity)
 
@@ -80,8 +79,7 @@ test "over many small trees, it comes within 2% of the best there is" {
       nodes.push(samples.Node { padding: rng.below(100) })
     }
 
-    bytes = samples.pack(nodes)
-    traffic = Traffic(file.parse(bytes), samples.random_examples(edit rng, nodes))
+    traffic = samples.traffic_of(nodes, samples.random_examples(edit rng, nodes))
     tree = traffic.dominator_tree()
     total += split(traffic, tree, 300, 300).sum(group => traffic.demands[group[0]])
     best += least_cost(traffic, tree, 300)

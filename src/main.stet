@@ -8,10 +8,10 @@ import ./arrange
 import ./examples { Reader }
 import ./expansion
 import ./file { File }
+import ./job { Job, Limits }
 import ./listing
 import ./lookup { Route }
 import ./patterns
-import ./planner { Limits }
 import ./report
 import ./requests { Window }
 import ./traffic
@@ -203,41 +203,45 @@ fn run_arrange(source: cli.File, examples_source: cli.File, options: Arrange) fa
   // What's saved is what `arrange` returned, so its claims are about the file on the disk.
   claim before io.save(path, saved, _) {
     path == options.out.path()
-      and any arrange.arrange(_, _, _, _, _) returned arranged { saved == arranged.bytes }
+      and any arrange.arrange(_) returned arranged { saved == arranged.bytes }
   }
 
   // Those claims are about the user's limits, and the user's file and examples.
-  claim before arrange.arrange(_, _, _, given, _) {
-    size_in(options.window) == given.window
-      and size_in(options.allowance) == given.allowance
-      and size_in(options.copy_limit) == given.copy_limit
+  claim before arrange.arrange(given) {
+    size_in(options.window) == given.limits.window
+      and size_in(options.allowance) == given.limits.allowance
+      and size_in(options.copy_limit) == given.limits.copy_limit
   }
 
-  claim before arrange.arrange(given, _, _, _, _) {
-    any io.read(path, _) returned contents { path == source.path() and given.bytes == contents }
+  claim before arrange.arrange(given) {
+    any io.read(path, _) returned contents {
+      path == source.path() and given.source.bytes == contents
+    }
   }
 
-  claim before arrange.arrange(_, given, _, _, _) {
+  claim before arrange.arrange(given) {
     any io.read(path, _) returned contents {
       path == examples_source.path()
-        and any examples.parse(text) returned found { text == contents and given == found }
+        and any examples.parse(text) returned found { text == contents and given.examples == found }
     }
   }
 
   // No --patterns or --urgent on the command line is ignored.
-  claim before arrange.arrange(packed, _, given, _, _) {
-    every named in options.patterns { are_read_from(named, packed.bytes, given) }
-      and if options.patterns.is_empty() { given.is_empty() }
+  claim before arrange.arrange(given) {
+    every named in options.patterns {
+      are_read_from(named, given.source.bytes, given.pattern_readers)
+    } and if options.patterns.is_empty() { given.pattern_readers.is_empty() }
   }
 
-  claim before arrange.arrange(_, _, _, _, given) {
-    (given is none) == options.urgent.is_empty()
-      and every path in options.urgent { given == lookup.parse_route(system.raw_name_bytes(path)) }
+  claim before arrange.arrange(given) {
+    (given.urgent is none) == options.urgent.is_empty() and every path in options.urgent {
+      given.urgent == lookup.parse_route(system.raw_name_bytes(path))
+    }
   }
 
   // A file that misses the urgent lookup is only saved once the note on it has been printed.
   claim before io.save(_, _, _) {
-    every arrange.arrange(_, _, _, _, _) returned arranged {
+    every arrange.arrange(_) returned arranged {
       if arranged.misses_urgent() {
         any report.urgent_note(_, _) returned note { io.print_error(note) called }
       }
@@ -274,8 +278,14 @@ fn run_arrange(source: cli.File, examples_source: cli.File, options: Arrange) fa
   }
 
   wanted = read_examples(examples_source, packed)
-  readers = if options.patterns.last() is some(given) { read_patterns(given, packed) } else { [] }
-  arranged = arrange.arrange(packed, wanted, readers, limits, urgent)
+  pattern_readers = if options.patterns.last() is some(given) {
+    read_patterns(given, packed)
+  } else {
+    []
+  }
+
+  arranged =
+    arrange.arrange(Job { source: packed, limits, examples: wanted, pattern_readers, urgent })
   if urgent is some(route) and arranged.misses_urgent() {
     io.print_error(report.urgent_note(traffic.window_for(packed, route), limits.window))
   }

@@ -1,10 +1,11 @@
+import ./examples
 import ./samples
 
 // A root of 67 bytes, with four children of 115.
 fn fan(lines: Str) -> Traffic {
   samples.traffic_of(
     [samples.Node { links: [1, 2, 3, 4] }] + List.filled(4, samples.Node { padding: 100 }),
-    lines,
+    examples.parse(lines),
   )
 }
 

@@ -4,22 +4,13 @@ import graph { Graph }
 import parallel
 import ./audit
 import ./copies
-import ./examples { Reader }
 import ./file { File }
 import ./groups
+import ./job { Job }
 import ./layout { Layout, Page }
-import ./lookup { Route }
 import ./paging { Paging }
 import ./requests { Cache, Window }
 import ./traffic { Traffic, Weights, root }
-
-pub data Limits {
-  window: Window,
-  allowance: Size,   // the most bytes that copies may add
-  copy_limit: Size,  // the size of the largest record that may be copied
-}
-
-pub fn Limits.without_allowance(self) -> Limits { Limits { ..self, allowance: 0 } }
 
 // How full to make the groups, in eighths of the window. Smaller ones leave room for copies, and
 // give more freedom to merge them. Which is best depends on the file, so each is tried.
@@ -28,30 +19,23 @@ const eighths_to_try = [8, 7, 6, 4, 2]
 data Proposal { pages: List<Page>, requests: Int, size: Size }
 
 // The records on an urgent path come straight after the header.
-pub fn plan(
-  source: File,
-  examples: [Reader],
-  limits: Limits,
-  urgent: Route? = none,
-  pattern_readers: [Reader] = [],
-  weights: Weights = Weights {},
-) -> Layout {
-  traffic = Traffic(source, examples, urgent, pattern_readers, weights)
+pub fn plan(job: Job, weights: Weights = Weights {}) -> Layout {
+  traffic = Traffic(job, weights)
   tree = traffic.dominator_tree()
-  is_candidate = candidates(source, traffic, limits)
+  is_candidate = candidates(job, traffic)
   proposals = parallel.map(eighths_to_try, eighths => {
-    propose(source, traffic, tree, is_candidate, limits, capacity: limits.window * eighths / 8)
+    propose(job, traffic, tree, is_candidate, capacity: job.limits.window * eighths / 8)
   })
 
-  Layout(source, best(proposals).pages)
+  Layout(job.source, best(proposals).pages)
 }
 
 // For each node, whether a copy of it is allowed and might help.
-fn candidates(source: File, traffic: Traffic, limits: Limits) -> List<Bool> {
+fn candidates(job: Job, traffic: Traffic) -> List<Bool> {
+  largest = min(job.limits.copy_limit, job.limits.allowance)
   var is_candidate = traffic.shared()
   for node, id in traffic.ids {
-    is_allowed = audit.may_copy(source.record(id), min(limits.copy_limit, limits.allowance))
-    if not is_allowed { is_candidate[node] = false }
+    if not audit.may_copy(job.source.record(id), largest) { is_candidate[node] = false }
   }
 
   is_candidate
@@ -59,20 +43,19 @@ fn candidates(source: File, traffic: Traffic, limits: Limits) -> List<Bool> {
 
 // Copies are only kept if they do better than using their room for more merging.
 fn propose(
-  source: File,
+  job: Job,
   traffic: Traffic,
   tree: Graph,
   is_candidate: [Bool],
-  limits: Limits,
   capacity: Int,
 ) -> Proposal {
-  window = limits.window
+  (source, window) = (job.source, job.limits.window)
   grouped = Paging(traffic, groups.split(traffic, tree, window - file.header_size, capacity))
   without_copies = finish(source, traffic, grouped.merged(traffic, window, window), window)
   if not is_candidate.has(true) { return without_copies }
 
   var paged = grouped.merged(traffic, capacity, window)
-  copies.add(edit paged, traffic, is_candidate, window, limits.allowance)
+  copies.add(edit paged, traffic, is_candidate, window, job.limits.allowance)
   best([without_copies, finish(source, traffic, paged, window)])
 }
 

@@ -1,5 +1,8 @@
 import random
+import ./examples
+import ./job { Limits }
 import ./samples { Node, Sample }
+import ./lookup { Route }
 
 // Four branches, which can't share a window of 300 bytes, all lead to one record and on to another.
 // Those two have 28 and 55 bytes, and the root leaves no room for them.
@@ -17,7 +20,8 @@ fn outcome(tail: Node, allowance: Size, copy_limit: Size = 100) -> (Int, Int) {
   source = file.parse(bytes)
   wanted =
     examples.parse("/3/0/0\n" + "/2/0/0\n".repeat(2) + "/1/0/0\n".repeat(3) + "/0/0/0\n".repeat(4))
-  written = plan(source, wanted, Limits { window: 300, allowance, copy_limit }).write(source)
+  limits = Limits { window: 300, allowance, copy_limit }
+  written = plan(Job { source, limits, examples: wanted }).write(source)
   (requests.for_each(written.bytes, wanted, 300).sum(), written.bytes.size - bytes.size)
 }
 
@@ -39,9 +43,9 @@ fn check_plan(sample: Sample) {
   Sample { nodes, examples: wanted, limits, .. } = sample
   bytes = samples.pack(nodes)
   source = file.parse(bytes)
-  laid_out = plan(source, wanted, limits)
+  laid_out = plan(sample.job(source))
   count = requests.for_each(laid_out.write(source).bytes, wanted, limits.window).sum()
-  expect predicted_requests(Traffic(source, wanted), laid_out, limits.window) == count
+  expect predicted_requests(Traffic(sample.job(source)), laid_out, limits.window) == count
 
   plain = sample.without_allowance().planned(source)
   expect count <= requests.for_each(plain, wanted, limits.window).sum()
@@ -90,7 +94,7 @@ test "a weight gives the plan that repeating those readers would" (seed: u32) {
 
   bytes = samples.pack(sample.nodes)
   source = file.parse(bytes)
-  expect plan(source, sample.examples, sample.limits, urgent, pattern_readers, weights)
-      .write(source)
-    == plan(source, repeated.flat_map(each => each), sample.limits, urgent).write(source)
+  weighted = Job { ..sample.job(source), pattern_readers, urgent }
+  alike = Job { ..sample.job(source), examples: repeated.flat_map(each => each), urgent }
+  expect plan(weighted, weights).write(source) == plan(alike).write(source)
 }

@@ -2,7 +2,7 @@
 
 import unicode
 import ./arrange { Arranged, Counts }
-import ./planner { Limits }
+import ./job { Limits }
 
 pub fn text(arranged: Arranged, old_size: Size, limits: Limits, has_patterns: Bool) -> Text {
   (before, after) = (arranged.examples.before[..], arranged.examples.after[..])

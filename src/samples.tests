@@ -3,9 +3,10 @@ import json
 import random
 import ./examples { Reader }
 import ./file { File }
+import ./job { Job, Limits }
 import ./listing
 import ./lookup { Route }
-import ./planner { Limits }
+import ./planner
 import ./traffic { Traffic, Weights }
 
 // A record, whose links are named "0", "1" and so on. The first one in a list is the root.
@@ -95,6 +96,16 @@ pub data Sample {
   urgent: Route? = none,
 }
 
+pub fn Sample.job(self, source: File) -> Job {
+  Job {
+    source,
+    limits: @limits,
+    examples: @examples,
+    pattern_readers: @pattern_readers,
+    urgent: @urgent,
+  }
+}
+
 pub fn Sample.urgent_readers(self) -> List<Reader> {
   route = @urgent else return []
   [Reader { routes: [route] }]
@@ -106,7 +117,7 @@ pub fn Sample.without_allowance(self) -> Sample {
 
 // The planner's own file for these readers, whether or not it's a gain.
 pub fn Sample.planned(self, source: File, weights: Weights = Weights {}) -> List<u8> {
-  planner.plan(source, @examples, @limits, @urgent, @pattern_readers, weights).write(source).bytes
+  planner.plan(@job(source), weights).write(source).bytes
 }
 
 // Most of these lead to copies, and either limit often stops another.
@@ -152,6 +163,8 @@ pub fn random_examples(edit rng: random.Rng, nodes: [Node]) -> List<Reader> {
   found
 }
 
-pub fn traffic_of(nodes: [Node], lines: Str) -> Traffic {
-  Traffic(file.parse(pack(nodes)), examples.parse(lines))
+// Traffic doesn't depend on the limits.
+pub fn traffic_of(nodes: [Node], readers: [Reader], urgent: Route? = none) -> Traffic {
+  limits = Limits { window: 1, allowance: 0, copy_limit: 0 }
+  Traffic(Job { source: file.parse(pack(nodes)), limits, examples: readers, urgent })
 }

@@ -4,6 +4,7 @@ import graph { Graph }
 import parallel
 import ./examples { Reader }
 import ./file { File, Id }
+import ./job { Job }
 import ./lookup { Route }
 
 // A record that some reader reads. Nodes are numbered in the order that they're first read.
@@ -27,26 +28,19 @@ pub data Traffic {
   demands: List<Size>,      // by node
 }
 
-pub fn Traffic.new(
-  source: File,
-  examples: [Reader],
-  urgent: Route? = none,
-  pattern_readers: [Reader] = [],
-  weighting: Weights = Weights {},
-) -> Traffic {
-  var numbering = Numbering(source), walks = List<List<Walk>>(), weights = List<Size>()
-  if urgent is some(route) {
-    walks.append(numbering.follow(source, [Reader { routes: [route] }]))
-    weights.push(1)
-  }
+pub fn Traffic.new(job: Job, weighting: Weights = Weights {}) -> Traffic {
+  source = job.source
+  var numbering = Numbering(source)
+  var walks = numbering.follow(source, job.urgent_readers())
+  var weights = List<Size>.filled(walks.size, 1)
 
   // Only the root and the urgent path have been numbered so far.
   pinned: List<Node> = List.filled_by(numbering.ids.size, node => node)
 
-  walks.append(numbering.follow(source, examples))
-  weights.grow_by(examples.size, weighting.examples)
-  walks.append(numbering.follow(source, pattern_readers))
-  weights.grow_by(pattern_readers.size, weighting.pattern_readers)
+  walks.append(numbering.follow(source, job.examples))
+  weights.grow_by(job.examples.size, weighting.examples)
+  walks.append(numbering.follow(source, job.pattern_readers))
+  weights.grow_by(job.pattern_readers.size, weighting.pattern_readers)
 
   ids = take numbering.ids
   sizes = ids.map(id => source.size_of(id))

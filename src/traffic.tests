@@ -8,7 +8,7 @@ test "nodes are the records that are read, and a shared one hangs from where its
     samples.Node { links: [2] },
     samples.Node { links: [2] },
   ]
-  found = samples.traffic_of(nodes, "/0/0 /0/0/0/1\n/1/0\n/1/9/0")
+  found = samples.traffic_of(nodes, examples.parse("/0/0 /0/0/0/1\n/1/0\n/1/9/0"))
   expect found.ids == [0, 4, 2, 3]
   expect found.demands == [3, 1, 2, 3]
   expect found.walks[0][1] == [1, 2, 0, 3] and found.walks[2][0] == [3]
@@ -22,21 +22,22 @@ test "what lies beyond a shared node is shared too, but a link back to the root 
     samples.Node { links: [3] },
     samples.Node {},
   ]
-  expect samples.traffic_of(nodes, "/0/0/0\n/1\n/0/1").shared() == [false, false, true, true]
+  expect samples.traffic_of(nodes, examples.parse("/0/0/0\n/1\n/0/1")).shared()
+    == [false, false, true, true]
 }
 
 test "an urgent path's records are pinned and measured once each, though it goes round a cycle" {
   // The records have 41, 41, 15 and 15 bytes.
-  bytes = samples.pack([
+  nodes = [
     samples.Node { links: [3, 1] },
     samples.Node { links: [2, 0] },
     samples.Node {},
     samples.Node {},
-  ])
+  ]
 
-  (source, route) = (file.parse(bytes), samples.route([1, 1, 1, 0]))
-  found = Traffic(source, [Reader { routes: [samples.route([0])] }], route)
+  route = samples.route([1, 1, 1, 0])
+  found = samples.traffic_of(nodes, examples.parse("/0"), route)
   expect found.ids == [0, 1, 2, 3] and found.pinned == [0, 1, 2]
-  expect window_for(source, route) == 24 + 41 + 41 + 15
-  expect Traffic(source, []).pinned == [root]
+  expect window_for(file.parse(samples.pack(nodes)), route) == 24 + 41 + 41 + 15
+  expect samples.traffic_of(nodes, []).pinned == [root]
 }

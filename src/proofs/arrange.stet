@@ -32,31 +32,18 @@ spec fn Counts.compares(self, before: [u8], after: [u8], readers: [Reader], wind
 }
 
 // It keeps the rules, and has the right counts.
-spec fn Arranged.is_measured(
-  self,
-  before: [u8],
-  examples: [Reader],
-  pattern_readers: [Reader],
-  urgent: [Reader],
-  limits: Limits,
-) -> Bool {
-  keeps_rules(before, @bytes, @copies, limits)
-    and @examples.compares(before, @bytes, examples, limits.window)
-    and @pattern_readers.compares(before, @bytes, pattern_readers, limits.window)
-    and @urgent.compares(before, @bytes, urgent, limits.window)
+spec fn Arranged.is_measured(self, job: Job) -> Bool {
+  (before, window) = (job.source.bytes, job.limits.window)
+  keeps_rules(before, @bytes, @copies, job.limits)
+    and @examples.compares(before, @bytes, job.examples, window)
+    and @pattern_readers.compares(before, @bytes, job.pattern_readers, window)
+    and @urgent.compares(before, @bytes, reader_of(job.urgent), window)
 }
 
 // It's also either better than the old file or the same.
-spec fn Arranged.is_sound(
-  self,
-  before: [u8],
-  examples: [Reader],
-  pattern_readers: [Reader],
-  urgent: [Reader],
-  limits: Limits,
-) -> Bool {
-  @is_measured(before, examples, pattern_readers, urgent, limits)
-    and (@bytes == before
+spec fn Arranged.is_sound(self, job: Job) -> Bool {
+  @is_measured(job)
+    and (@bytes == job.source.bytes
       or (@examples.after.sum() <= @examples.before.sum()
         and @pattern_readers.after.sum() <= @pattern_readers.before.sum()
         and (@examples.after.sum() < @examples.before.sum()
@@ -72,6 +59,6 @@ proof fn unchanged_keeps_rules(source: File, limits: Limits) {
 
 proof fn fits_any_allowance(before: [u8], after: [u8], copies: Int, limits: Limits) {
   require before.size <= Size.max_items(), after.size <= Size.max_items()
-  require keeps_rules(before, after, copies, limits.without_allowance())
+  require keeps_rules(before, after, copies, Limits { ..limits, allowance: 0 })
   claim keeps_rules(before, after, copies, limits)
 }
