@@ -1,8 +1,13 @@
 import random
+import ./arranged { Counts }
+import ./examples { Reader }
+import ./file { File }
 import ./model { Choice }
+import ./requests
 import ./samples { Node, Sample }
+import ./traffic
 
-fn arranged(bytes: [u8], sample: Sample) -> Arranged { arrange(sample.job(file.parse(bytes))) }
+fn outcome_of(bytes: [u8], sample: Sample) -> Arranged { arrange(sample.job(file.parse(bytes))) }
 
 // A sample with a second set of readers, to stand for the patterns'.
 fn random_sample_with_patterns(seed: u32) -> Sample {
@@ -28,7 +33,7 @@ fn check_rules(sample: Sample) -> Size {
   Sample { nodes, limits, .. } = sample
   bytes = samples.pack(nodes)
   source = file.parse(bytes)
-  outcome = arranged(bytes, sample)
+  outcome = outcome_of(bytes, sample)
   saved = file.parse(outcome.bytes)
 
   var instances = List.filled(nodes.size, 0)
@@ -75,7 +80,7 @@ fn check_rules(sample: Sample) -> Size {
     order.last_items(unread.size) == unread
   })
 
-  expect arranged(bytes, sample).bytes == outcome.bytes
+  expect outcome_of(bytes, sample).bytes == outcome.bytes
   outcome.copies
 }
 
@@ -124,7 +129,7 @@ test "every rule holds with patterns too" (seed: u32) {
 // Checks that the saved file is the model's, and returns where the model got it.
 fn check_choice(sample: Sample) -> Choice {
   bytes = samples.pack(sample.nodes)
-  outcome = arranged(bytes, sample)
+  outcome = outcome_of(bytes, sample)
   before = requests.for_each(bytes, sample.urgent_readers(), sample.limits.window)
   after = requests.for_each(outcome.bytes, sample.urgent_readers(), sample.limits.window)
   expect outcome.urgent == Counts { before, after }
@@ -151,10 +156,10 @@ test "a chain that runs backward is turned around, and then left alone" {
   }
 
   // The first request brings records 0 to 33. The other 16 are read backward, one to a request.
-  first = arranged(samples.pack(sample.nodes), sample)
+  first = outcome_of(samples.pack(sample.nodes), sample)
   expect first.examples == Counts { before: [17], after: [2] }
 
-  second = arranged(first.bytes, sample)
+  second = outcome_of(first.bytes, sample)
   expect second.bytes == first.bytes and second.examples.after == [2]
 }
 
@@ -162,7 +167,7 @@ test "with no examples, the file is unchanged" {
   nodes = [Node { links: [2] }, Node {}, Node {}]
   limits = Limits { window: 1000, allowance: 1000, copy_limit: 1000 }
   bytes = samples.pack(nodes)
-  expect arranged(bytes, Sample { nodes, limits }).bytes == bytes
+  expect outcome_of(bytes, Sample { nodes, limits }).bytes == bytes
 }
 
 // Random files seldom come down to the plan for the examples alone, so this one is made by hand.
@@ -186,9 +191,11 @@ test "neither total rises by one request, however many the other would save" {
 
   bytes = samples.pack(sample.nodes)
   (one, others) = (examples.parse("/0"), many(1000))
-  expect arranged(bytes, Sample { ..sample, examples: one, pattern_readers: others }).bytes == bytes
-  expect arranged(bytes, Sample { ..sample, examples: others, pattern_readers: one }).bytes == bytes
-  expect arranged(bytes, Sample { ..sample, pattern_readers: others }).pattern_readers.saving()
+  expect outcome_of(bytes, Sample { ..sample, examples: one, pattern_readers: others }).bytes
+    == bytes
+  expect outcome_of(bytes, Sample { ..sample, examples: others, pattern_readers: one }).bytes
+    == bytes
+  expect outcome_of(bytes, Sample { ..sample, pattern_readers: others }).pattern_readers.saving()
     == 1000
 }
 
@@ -222,7 +229,7 @@ test "a lone reader keeps its place, and a crowd of any size still gains" (seed:
   (lone, crowd) = (sample.examples, sample.pattern_readers)
 
   bytes = samples.pack(sample.nodes)
-  outcome = arranged(bytes, if is_lone_example { sample } else { swapped(sample) })
+  outcome = outcome_of(bytes, if is_lone_example { sample } else { swapped(sample) })
   expect requests.for_each(outcome.bytes, lone, sample.limits.window) == [1]
   expect requests.for_each(outcome.bytes, crowd[..2], sample.limits.window) == [2, 2]
   expect not outcome.misses_urgent()
@@ -244,12 +251,12 @@ test "on random files, repeating an example 5,000 times finds no gain that's mis
     alone = Sample { ..sample, pattern_readers: [] }
 
     // A file that suits the example already is the hardest to improve without slowing it.
-    suited = arranged(samples.pack(sample.nodes), alone).bytes
+    suited = outcome_of(samples.pack(sample.nodes), alone).bytes
     repeated = List.filled(5000, sample.examples).flat_map(each => each) + sample.pattern_readers
     tricked = Sample { ..alone, examples: repeated }.planned(file.parse(suited))
     groups = [sample.examples, sample.pattern_readers]
     if model.helps(suited, tricked, groups, sample.limits.window) {
-      expect arranged(suited, sample).is_better()
+      expect outcome_of(suited, sample).is_better()
       gains += 1
     }
   }
@@ -326,7 +333,7 @@ test "an allowance never gives a worse file than none, whatever else is given" (
   }
 
   bytes = samples.pack(sample.nodes)
-  allowed = arranged(bytes, sample).bytes
-  without = arranged(bytes, sample.without_allowance()).bytes
+  allowed = outcome_of(bytes, sample).bytes
+  without = outcome_of(bytes, sample.without_allowance()).bytes
   expect model.rank_of(allowed, sample) <= model.rank_of(without, sample)
 }

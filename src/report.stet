@@ -1,7 +1,7 @@
 // Compares the requests before and after, for a person to read.
 
 import unicode
-import ./arrange { Arranged, Counts }
+import ./arranged { Arranged, Counts }
 import ./job { Limits }
 
 pub fn text(arranged: Arranged, old_size: Size, limits: Limits, has_patterns: Bool) -> Text {
