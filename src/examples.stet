@@ -7,7 +7,12 @@ import ./plain_text
 // What one reader looks up, in order. It starts with an empty cache, and keeps all that it fetches.
 // The examples are the readers that the user lists. Patterns and an urgent path stand for others.
 pub data Reader { routes: List<Route> }
+
 pub data BadPath { line: Size }
+
+pub BadPath is Shown {
+  fn text(self) -> Text { "line {@line}: {lookup.path_rule}" }
+}
 
 // Each line is an example, with spaces between its paths.
 pub fn parse(text: [u8]) -> List<Reader> fails BadPath {

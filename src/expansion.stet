@@ -15,8 +15,19 @@ pub const max_tries = 5_000_000
 // The most names that all their readers' paths may have.
 pub const max_names = 100_000_000
 
-pub data TooManyTries { line: Size }
-pub data TooManyNames { line: Size }
+// The line at which the patterns passed a limit, and that limit.
+pub type Excess = tries(line: Size, limit: Size) | names(line: Size, limit: Size)
+
+pub Excess is Shown {
+  fn text(self) -> Text {
+    match self {
+      :tries(line, limit) =>
+        "line {line}: more than {limit.with_commas()} names would have to be tried"
+      :names(line, limit) =>
+        "line {line}: the readers would have more than {limit.with_commas()} names in all"
+    }
+  }
+}
 
 // Returns each line's readers. The bytes have to be a well-formed file.
 pub fn readers(
@@ -24,7 +35,7 @@ pub fn readers(
   lines: [Pattern],
   try_limit: Size = max_tries,
   name_limit: Size = max_names,
-) -> List<List<Reader>> fails TooManyTries | TooManyNames {
+) -> List<List<Reader>> fails Excess {
   proved require file.is_well_formed(bytes)
   claim if succeeds {
     result.size == lines.size and every number, pattern in lines {
@@ -39,9 +50,9 @@ pub fn readers(
     names_each = name_count(pattern.steps)
     while not search.is_over() {
       if search.is_filled() { names += names_each }
-      if names > name_limit { fail TooManyNames { line: pattern.line } }
+      if names > name_limit { fail :names(pattern.line, name_limit) }
       search.advance()
-      if tries + search.tries > try_limit { fail TooManyTries { line: pattern.line } }
+      if tries + search.tries > try_limit { fail :tries(pattern.line, try_limit) }
     }
 
     tries += search.tries

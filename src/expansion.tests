@@ -61,8 +61,8 @@ test "the limit is on all the lines together, and counts names that come to noth
   bytes = looping(["1", "2", "x"])
   lines = "/\{a}/\{b}/missing\n\n/\{a:1-1}/x/\{a}\n/x"
   expect expanded(bytes, lines, 15).size == 2
-  expect expanded(bytes, lines, each(12, 14)) fails TooManyTries { line: 3 }
-  expect expanded(bytes, lines, 11) fails TooManyTries { line: 1 }
+  (try_limit, line) = each((14, 3), (12, 3), (11, 1))
+  expect expanded(bytes, lines, try_limit) fails Excess.tries(line, try_limit)
 }
 
 // The rest is a model, from README.md's words. A sample's links are named by their numbers.
@@ -160,7 +160,7 @@ test "patterns are refused at the line whose readers pass the limit on names, an
     if routes.is_empty() { continue }
     added = routes.sum(route => route.size) + routes.count(route => route.is_empty())
     for name_limit in [total, total + added - 1] {
-      expect readers(bytes, all, max_tries, name_limit) fails TooManyNames { line: index + 1 }
+      expect readers(bytes, all, max_tries, name_limit) fails Excess.names(index + 1, name_limit)
     }
 
     total += added

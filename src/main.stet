@@ -83,9 +83,7 @@ fn parse(source: cli.File, bytes: [u8]) -> File fails Stop {
 
 // A reader may well look for what isn't there, but many such paths suggest the wrong examples.
 fn read_examples(source: cli.File, packed: File) -> List<Reader> fails Stop {
-  found = examples.parse(read(source)) catch examples.BadPath(bad) {
-    fail bad_input(source, "line {bad.line}: {lookup.path_rule}")
-  }
+  found = examples.parse(read(source)) catch examples.BadPath(e) { fail bad_input(source, "{e}") }
 
   missing = examples.count_missing(packed.bytes, found)
   if missing > 0 {
@@ -97,18 +95,8 @@ fn read_examples(source: cli.File, packed: File) -> List<Reader> fails Stop {
 
 // Returns the readers that the patterns stand for. A line that stands for none may be a mistake.
 fn read_patterns(source: cli.File, packed: File) -> List<Reader> fails Stop {
-  lines = patterns.parse(read(source)) catch patterns.Mistake(mistake) {
-    fail bad_input(source, "line {mistake.line}: {mistake.problem.message}")
-  }
-
-  by_line = expansion.readers(packed.bytes, lines) catch e {
-    (tries, names) = (expansion.max_tries.with_commas(), expansion.max_names.with_commas())
-    fail bad_input(source, match e {
-      expansion.TooManyTries(at) => "line {at.line}: more than {tries} names would have to be tried"
-      expansion.TooManyNames(at) =>
-        "line {at.line}: the readers would have more than {names} names in all"
-    })
-  }
+  lines = patterns.parse(read(source)) catch patterns.Mistake(e) { fail bad_input(source, "{e}") }
+  by_line = expansion.readers(packed.bytes, lines) catch e { fail bad_input(source, "{e}") }
 
   var found = List<Reader>()
   spec all = by_line

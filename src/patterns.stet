@@ -23,6 +23,10 @@ pub table Problem | message: Str {
 
 pub data Mistake { line: Size, problem: Problem }
 
+pub Mistake is Shown {
+  fn text(self) -> Text { "line {@line}: {@problem.message}" }
+}
+
 const max_range_digits = 18
 
 // Each line that has a path is a pattern.
