@@ -36,8 +36,14 @@ data Arrange {
   copy_limit: Text = "1K",        // the size of the largest record that may be copied
 }
 
-// An option's value, if it's given. Any other option goes by the last of its values.
+// An option that's refused if it's repeated. cli would keep just the last value of an optional, so
+// this has to be a list.
 type Once<T> = List<T> where it.size <= 1, "it can only be given once"
+
+// Its value, if it was given.
+fn value_of<T>(option: Once<T>) -> read T? {
+  if option is [value] { value } else { none }
+}
 
 data Pack {
   out: cli.File,  // where to write the file
@@ -115,8 +121,21 @@ fn read_patterns(source: cli.File, packed: File) -> List<Reader> fails Stop {
   found
 }
 
+// Whether these are the examples that were read from that file.
+spec fn are_examples_in(source: cli.File, readers: [Reader]) -> Bool {
+  any io.read(path, _) returned contents {
+    path == source.path()
+      and any examples.parse(text) returned found { text == contents and readers == found }
+  }
+}
+
+// Whether these bytes were read from that file.
+spec fn are_bytes_in(source: cli.File, bytes: [u8]) -> Bool {
+  any io.read(path, _) returned contents { path == source.path() and bytes == contents }
+}
+
 // Whether these are the readers that were found in these bytes for that file's patterns.
-spec fn are_read_from(source: cli.File, bytes: [u8], readers: [Reader]) -> Bool {
+spec fn are_readers_of_patterns(source: cli.File, bytes: [u8], readers: [Reader]) -> Bool {
   any io.read(path, _) returned contents {
     path == source.path() and any patterns.parse(text) returned lines {
       text == contents and any expansion.readers(searched, given, _, _) returned by_line {
@@ -201,23 +220,13 @@ fn run_arrange(source: cli.File, examples_source: cli.File, options: Arrange) fa
       and size_in(options.copy_limit) == given.limits.copy_limit
   }
 
-  claim before arrange.arrange(given) {
-    any io.read(path, _) returned contents {
-      path == source.path() and given.source.bytes == contents
-    }
-  }
-
-  claim before arrange.arrange(given) {
-    any io.read(path, _) returned contents {
-      path == examples_source.path()
-        and any examples.parse(text) returned found { text == contents and given.examples == found }
-    }
-  }
+  claim before arrange.arrange(given) { are_bytes_in(source, given.source.bytes) }
+  claim before arrange.arrange(given) { are_examples_in(examples_source, given.examples) }
 
   // No --patterns or --urgent on the command line is ignored.
   claim before arrange.arrange(given) {
     every named in options.patterns {
-      are_read_from(named, given.source.bytes, given.pattern_readers)
+      are_readers_of_patterns(named, given.source.bytes, given.pattern_readers)
     } and if options.patterns.is_empty() { given.pattern_readers.is_empty() }
   }
 
@@ -253,33 +262,26 @@ fn run_arrange(source: cli.File, examples_source: cli.File, options: Arrange) fa
     copy_limit: parse_size("--copy-limit", options.copy_limit),
   }
 
+  (patterns_source, urgent_path) = (value_of(options.patterns), value_of(options.urgent))
   refuse_to_replace(source, options.out)
   refuse_to_replace(examples_source, options.out)
-  if options.patterns.last() is some(given) { refuse_to_replace(given, options.out) }
+  if patterns_source is some(given) { refuse_to_replace(given, options.out) }
   refuse_to_mix(options.out)
+
   bytes = read(source)
   packed = parse(source, bytes)
-  urgent: Route? = if options.urgent.last() is some(path) {
-    parse_urgent(path, packed)
-  } else {
-    none
-  }
-
+  urgent: Route? = if urgent_path is some(path) { parse_urgent(path, packed) } else { none }
   wanted = read_examples(examples_source, packed)
-  pattern_readers = if options.patterns.last() is some(given) {
-    read_patterns(given, packed)
-  } else {
-    []
-  }
+  pattern_readers = if patterns_source is some(given) { read_patterns(given, packed) } else { [] }
 
-  arranged =
-    arrange.arrange(Job { source: packed, limits, examples: wanted, pattern_readers, urgent })
+  job = Job { source: packed, limits, examples: wanted, pattern_readers, urgent }
+  arranged = arrange.arrange(job)
   if urgent is some(route) and arranged.misses_urgent() {
     io.print_error(report.urgent_note(traffic.window_for(packed, route), limits.window))
   }
 
   save(options.out, arranged.bytes)
-  print(report.text(arranged, bytes.size, limits, has_patterns: not options.patterns.is_empty()))
+  print(report.text(arranged, bytes.size, limits, has_patterns: patterns_source is not none))
 }
 
 fn run_pack(source: cli.File, options: Pack) fails Stop {
@@ -313,17 +315,8 @@ fn run_get(source: cli.File, path: Str) fails Stop {
 
 fn run_count(source: cli.File, examples_source: cli.File, options: Count) fails Stop {
   // What's counted is the user's examples, on the user's file, with the user's window.
-  claim before requests.for_each(given, _, _) {
-    any io.read(path, _) returned contents { path == source.path() and given == contents }
-  }
-
-  claim before requests.for_each(_, given, _) {
-    any io.read(path, _) returned contents {
-      path == examples_source.path()
-        and any examples.parse(text) returned found { text == contents and given == found }
-    }
-  }
-
+  claim before requests.for_each(given, _, _) { are_bytes_in(source, given) }
+  claim before requests.for_each(_, given, _) { are_examples_in(examples_source, given) }
   claim before requests.for_each(_, _, given) { size_in(options.window) == given }
 
   window = parse_window(options.window)
@@ -338,7 +331,7 @@ fn run_expand(source: cli.File, patterns_source: cli.File) fails Stop {
   claim before io.write_stdout(printed) {
     any io.read(path, _) returned contents {
       path == source.path() and any examples.write(readers) returned text {
-        are_read_from(patterns_source, contents, readers) and printed == text.bytes
+        are_readers_of_patterns(patterns_source, contents, readers) and printed == text.bytes
       }
     }
   }
