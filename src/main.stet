@@ -1,4 +1,4 @@
-// The command line. This is the only module that touches files.
+// The five commands. With its parts in src/command/, this is the only module that touches files.
 
 import cli
 import io
@@ -16,195 +16,10 @@ import ./report
 import ./requests { Window }
 import ./traffic
 
+part command/options, command/inputs, command/output, command/stop
+
 // Only these two write, and each has claims about what it may write.
 claim never uses files except [files.read, run_arrange, run_pack]
-
-// Reorders the linked records in a file, so that readers on a slow link need fewer round trips.
-type Command =
-  | arrange(file: cli.File, examples: cli.File, Arrange)  // write a file that needs fewer requests
-  | pack(listing: cli.File, Pack)  // make a file from a listing of records
-  | get(file: cli.File, path: Text)  // print the value at a path, such as /halley/2026
-  | count(file: cli.File, examples: cli.File, Count)  // count the requests that examples need
-  | expand(file: cli.File, patterns: cli.File)  // print the readers that patterns stand for
-
-data Arrange {
-  out: cli.File,                  // where to write the new file
-  patterns: Once<cli.File>,       // patterns of other readers to plan for
-  urgent: Once<Text>,             // a path to answer in one request, such as /halley/status
-  window: Text = default_window,  // how many bytes a reader asks for at once
-  allowance: Text = "0",          // how many bytes copies of records may add
-  copy_limit: Text = "1K",        // the size of the largest record that may be copied
-}
-
-// An option that's refused if it's repeated. cli would keep just the last value of an optional, so
-// this has to be a list.
-type Once<T> = List<T> where it.size <= 1, "it can only be given once"
-
-// Its value, if it was given.
-fn value_of<T>(option: Once<T>) -> read T? {
-  if option is [value] { value } else { none }
-}
-
-data Pack {
-  out: cli.File,  // where to write the file
-}
-
-data Count {
-  window: Text = default_window,  // how many bytes a reader asks for at once
-}
-
-const default_window = "16K"
-
-Command is cli.Cli
-
-Arrange is cli.Cli {
-  out as "-o --out FILE"
-  patterns as "--patterns PATTERNS"
-  urgent as "--urgent PATH"
-  window as "--window SIZE"
-  allowance as "--allowance SIZE"
-  copy_limit as "--copy-limit SIZE"
-}
-
-Count is cli.Cli { window as "--window SIZE" }
-Pack is cli.Cli { out as "-o --out FILE" }
-
-// Why a run ended early, with its exit code.
-data Stop { code: u8, message: Text }
-
-fn bad_input(source: cli.File, reason: Str) -> Stop {
-  Stop { code: 2, message: "{source.text()}: {reason}" }
-}
-
-fn cannot_read(e: io.Error) -> Stop { Stop { code: 2, message: e.unquoted() } }
-fn cannot_write(e: io.Error) -> Stop { Stop { code: 3, message: e.unquoted() } }
-
-fn read(source: cli.File) -> List<u8> fails Stop {
-  io.read(source.path()) catch e { fail cannot_read(e) }
-}
-
-fn parse(source: cli.File, bytes: [u8]) -> File fails Stop {
-  file.parse(bytes) catch damage { fail bad_input(source, "{damage}") }
-}
-
-// A reader may well look for what isn't there, but many such paths suggest the wrong examples.
-fn read_examples(source: cli.File, packed: File) -> List<Reader> fails Stop {
-  found = examples.parse(read(source)) catch examples.BadPath(e) { fail bad_input(source, "{e}") }
-
-  missing = examples.count_missing(packed.bytes, found)
-  if missing > 0 {
-    io.print_error("slowlink: note: there's nothing at {missing.with_noun("path")} in the examples")
-  }
-
-  found
-}
-
-// Returns the readers that the patterns stand for. A line that stands for none may be a mistake.
-fn read_patterns(source: cli.File, packed: File) -> List<Reader> fails Stop {
-  lines = patterns.parse(read(source)) catch patterns.Mistake(e) { fail bad_input(source, "{e}") }
-  by_line = expansion.readers(packed.bytes, lines) catch e { fail bad_input(source, "{e}") }
-
-  var found = List<Reader>()
-  spec all = by_line
-  for number, readers in take by_line {
-    invariant found == all[..number].flat_map(each => each)
-
-    if readers.is_empty() {
-      io.print_error(
-        "slowlink: note: line {lines[number].line} of the patterns stands for no readers"
-      )
-    }
-
-    found.append(readers)
-  }
-
-  found
-}
-
-// Whether these are the examples that were read from that file.
-spec fn are_examples_in(source: cli.File, readers: [Reader]) -> Bool {
-  any io.read(path, _) returned contents {
-    path == source.path()
-      and any examples.parse(text) returned found { text == contents and readers == found }
-  }
-}
-
-// Whether these bytes were read from that file.
-spec fn are_bytes_in(source: cli.File, bytes: [u8]) -> Bool {
-  any io.read(path, _) returned contents { path == source.path() and bytes == contents }
-}
-
-// Whether these are the readers that were found in these bytes for that file's patterns.
-spec fn are_readers_of_patterns(source: cli.File, bytes: [u8], readers: [Reader]) -> Bool {
-  any io.read(path, _) returned contents {
-    path == source.path() and any patterns.parse(text) returned lines {
-      text == contents and any expansion.readers(searched, given, _, _) returned by_line {
-        searched == bytes and given == lines and readers == by_line.flat_map(each => each)
-      }
-    }
-  }
-}
-
-// The number of bytes that an option's text stands for.
-spec fn size_in(text: Str) -> Int? { settings.SizeBase.binary.parse_size(text) }
-
-fn parse_size(option: Str, text: Str) -> Size fails Stop {
-  if settings.SizeBase.binary.parse_size(text) is some(size) and size <= 1 << 56 { return size }
-  fail Stop { code: 2, message: "{option} has to be a size, such as 4096, 64K or 2M" }
-}
-
-fn parse_window(text: Str) -> Window fails Stop {
-  Window.of(parse_size("--window", text))
-    else fail Stop { code: 2, message: "--window has to be at least 1" }
-}
-
-fn parse_urgent(path: Str, packed: File) -> Route fails Stop {
-  route = lookup.parse_route(system.raw_name_bytes(path))
-    else fail Stop { code: 2, message: "--urgent: {lookup.path_rule}" }
-
-  if lookup.locate(packed.bytes, route) is none {
-    fail Stop { code: 2, message: "--urgent: there's nothing at {path}" }
-  }
-
-  route
-}
-
-fn print(output: [u8]) fails Stop {
-  io.write_stdout(output) catch e { fail cannot_write(e) }
-}
-
-// Whether the system has said that these aren't the same file.
-spec fn is_apart(input: Path, output: Path) -> Bool {
-  io.is_same_file(input, output) returned false
-}
-
-fn refuse_to_replace(source: cli.File, out: cli.File) fails Stop {
-  // The comparison can fail for either file, so the output is tried alone first.
-  _ = io.stat(out.path()) catch e { fail cannot_write(e) }
-  is_same = io.is_same_file(source.path(), out.path()) catch e { fail cannot_read(e) }
-  if is_same {
-    fail bad_input(source, "the output would replace this input")
-  }
-}
-
-// Whether it's the file or the pipe behind a standard stream. /dev/null or a terminal keeps nothing
-// that could be spoiled.
-fn is_printed_to(path: Path) -> Bool {
-  found = io.stat(path) else return false
-  found.kind != :char_device
-    and (io.is_same_file(path, "/dev/stdout") or io.is_same_file(path, "/dev/stderr"))
-}
-
-fn refuse_to_mix(out: cli.File) fails Stop {
-  is_mixed = is_printed_to(out.path()) catch e { fail cannot_write(e) }
-  if is_mixed {
-    fail bad_input(out, "the report or a note would be mixed into this output")
-  }
-}
-
-fn save(out: cli.File, bytes: [u8]) fails Stop {
-  io.save(out.path(), bytes) catch e { fail cannot_write(e) }
-}
 
 fn run_arrange(source: cli.File, examples_source: cli.File, options: Arrange) fails Stop {
   // What's saved is what `arrange` returned, so its claims are about the file on the disk.
@@ -303,13 +118,9 @@ fn run_get(source: cli.File, path: Str) fails Stop {
     }
   }
 
-  route = lookup.parse_route(system.raw_name_bytes(path))
-    else fail Stop { code: 2, message: lookup.path_rule }
-
+  route = lookup.parse_route(system.raw_name_bytes(path)) else fail bad_option(lookup.path_rule)
   bytes = read(source)
-  value = lookup.value(parse(source, bytes).bytes, route)
-    else fail Stop { code: 1, message: "there's nothing at {path}" }
-
+  value = lookup.value(parse(source, bytes).bytes, route) else fail not_found(path)
   print(value)
 }
 
@@ -351,17 +162,7 @@ fn run(command: Command) fails Stop {
 }
 
 fn main() -> u8 {
-  command = cli.read<Command>("slowlink", prints_help: false) catch e {
-    if e.reason is not :help { return cli.report(e) }
-
-    // cli says this of every List, and ours are all `Once`.
-    for line in e.help { Console.print("{line}".trim_suffix(" (can be repeated)")) }
-    return 0
-  }
-
-  run(command) catch stop {
-    return io.report(stop.code, "slowlink: {system.unquoted_line(stop.message)}")
-  }
-
+  command = cli.read<Command>("slowlink", prints_help: false) catch e { return report_usage(e) }
+  run(command) catch stop { return stop.report() }
   0
 }
