@@ -1,9 +1,9 @@
 #!/bin/sh
 # Runs README.md's examples of patterns, which make up for a log of only 20 readers, and of --urgent.
 set -eu
+. "$(dirname "$0")/helpers.sh"
 
-python3 "$(dirname "$0")/../demo/weather.py"
-"$PROGRAM" pack weather.jsonl -o old
+pack_demo
 head -n 20 examples.txt > few.txt
 "$PROGRAM" arrange old few.txt --patterns patterns.txt -o new --allowance 256K > report
 
@@ -24,12 +24,3 @@ test ! -s notes
 grep -qx 'Urgent: 3 requests before and 1 after\.' report
 test "$(requests old urgent.txt) $(requests new urgent.txt)" = "3 1"
 test "$(requests new examples.txt | tr -d ,)" -lt 14000
-
-# This line tries few enough names, but its readers would have 163 million, and take over 15 GB.
-echo '/{a}/{y}/{d}/readings /{a}/{y}/{d}/calibration/units /{a}/2026/{e}/readings' \
-  '/{a}/2026/{e}/calibration/units /{a}/{y}/{d}/status /date/{y}/{d}/{a} /{a}/2026/{e}/status' \
-  '/date/2026/{e}/{a}' > long.txt
-code=0
-"$PROGRAM" arrange old few.txt --patterns long.txt -o long --allowance 256K 2> notes || code=$?
-test "$code" -eq 2
-grep -q 'long.txt: line 1: .* 100,000,000 names' notes

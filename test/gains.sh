@@ -1,9 +1,9 @@
 #!/bin/sh
 # One example doesn't cost the demo's patterns their gain, or an urgent path its single request.
 set -eu
+. "$(dirname "$0")/helpers.sh"
 
-python3 "$(dirname "$0")/../demo/weather.py"
-"$PROGRAM" pack weather.jsonl -o old
+pack_demo
 
 # Takes one example, the most requests that the patterns may be left with, and more options.
 gains() {

@@ -1,6 +1,7 @@
 #!/bin/sh
 # Runs the built program on patterns at each of their two limits, and on a very long one.
 set -eu
+. "$(dirname "$0")/helpers.sh"
 
 # The root has 2,000 links, to a record with 2,499. That makes 2,000 + 2,000 * 2,499 names to try.
 awk 'function record(id, count, target) {
@@ -16,17 +17,6 @@ echo '/{a}/{b:7-8}' > most
 "$PROGRAM" expand file most > readers
 test "$(wc -l < readers)" -eq 4000
 
-# Takes the end of the message, and then the command.
-refused() {
-  message=$1
-  shift
-  code=0
-  "$PROGRAM" "$@" > output 2> error || code=$?
-  test "$code" -eq 2
-  test ! -s output
-  grep -q ": $message$" error
-}
-
 printf '%s\n' '/{a}/{b:7-8}' '# one more' '/1/1/{c}' > more
 excess='line 3: more than 5,000,000 names would have to be tried'
 refused "$excess" expand file more
@@ -41,6 +31,17 @@ test "$("$PROGRAM" expand file most | wc -l)" -eq 100000
 excess='line 3: the readers would have more than 100,000,000 names in all'
 refused "$excess" expand file more
 refused "$excess" arrange file readers --patterns more -o new
+test ! -e new
+
+# On the demo, this line tries few enough names, but its readers would have 163 million, and take
+# over 15 GB.
+pack_demo
+head -n 20 examples.txt > few.txt
+echo '/{a}/{y}/{d}/readings /{a}/{y}/{d}/calibration/units /{a}/2026/{e}/readings' \
+  '/{a}/2026/{e}/calibration/units /{a}/{y}/{d}/status /date/{y}/{d}/{a} /{a}/2026/{e}/status' \
+  '/date/2026/{e}/{a}' > long.txt
+excess='long.txt: line 1: the readers would have more than 100,000,000 names in all'
+refused "$excess" arrange old few.txt --patterns long.txt -o new --allowance 256K
 test ! -e new
 
 # A path of 200,000 different blanks, each with one name to try.
