@@ -1,23 +1,28 @@
 # slowlink
 
-Reorders the linked records in a file, so that readers who fetch byte ranges over a slow link need
-fewer round trips. Give it the file, and examples of what readers look up. It puts records that are
-needed in succession side by side, copies small read-only ones if you give it an allowance, and
-compares the requests before and after.
+slowlink is a command for people who read small parts of a large remote file over a slow link, such as
+a satellite's. The file is made of records that link to each other, and each link that a reader follows
+can cost it another request. You give slowlink the file and examples of what readers look up. It writes
+a new file with the same values, in which records that are needed in succession are side by side, and
+it compares the requests before and after. If you give it an allowance of bytes, it also copies small
+read-only records to where they're needed.
 
-## Try it
+## Arranging a file
 
-Build it, and make up a weather archive with two samples of its readers (that needs Python 3.9):
+From the project's top folder, build the program. Then make up a weather archive with two samples of
+its readers, which needs Python 3.9, and pack the archive into slowlink's format:
 
     stet release -o out/slowlink
     PATH=$PWD/out:$PATH
     mkdir -p tmp/demo && cd tmp/demo
     python3 ../../demo/weather.py
-
     slowlink pack weather.jsonl -o weather.slk
+
+Arrange it for the readers in examples.txt, and let copies add up to 256 KiB:
+
     slowlink arrange weather.slk examples.txt -o arranged.slk --allowance 256K
 
-That prints:
+That saves arranged.slk, and prints this report:
 
                            before       after
     requests               28,025      13,439
@@ -28,15 +33,18 @@ That prints:
     Examples: 4,953 faster, 0 slower, 47 the same.
     Copies: 794, using 241,083 of the 262,144 bytes allowed.
 
-Look up a value, and see how readers fare who weren't among the examples:
+You can look up a value with `get`, and use `count` to see how readers fare who weren't among the
+examples:
 
     slowlink get arranged.slk /aws1/2026/365    # mean -30.1 C
     slowlink count weather.slk others.txt       # 27,806 requests for 5,000 examples
     slowlink count arranged.slk others.txt      # 18,635 requests for 5,000 examples
 
+## Planning for readers who aren't in the log
+
 A short log names few records. Arranged for just the first 20 examples, the file still costs the
-others 27,648 requests. So say what shape their lookups have, as the demo's patterns.txt does. It has
-the last three lines five times, to give recent days more weight:
+others 27,648 requests. Patterns say what shape their lookups have. The demo's patterns.txt holds these
+lines, and has the last three five times, to give recent days more weight:
 
     # Every day
     /{station}/{year}/{day}/readings /{station}/{year}/{day}/calibration/units
@@ -47,7 +55,7 @@ the last three lines five times, to give recent days more weight:
     /date/2026/{day:300-365}/{station}/calibration
     /{station}/2026/{day:300-365}/status
 
-Arrange for those too, and see which readers they stand for:
+Arrange for those too, and use `expand` to see which readers they stand for:
 
     head -n 20 examples.txt > few.txt
     slowlink arrange weather.slk few.txt --patterns patterns.txt -o shaped.slk --allowance 256K
@@ -59,9 +67,7 @@ The report's table and its "Examples" line still cover the examples alone, and i
 
     Patterns: 51,300 readers, 221,064 requests before and 164,859 after, 299 slower.
 
-The two totals are judged apart. A new arrangement is saved only if neither rises and one falls. If
-the plan for all the readers would raise one, more plans are tried that give its readers more weight.
-So there's no need to repeat a short log to keep it from being crowded out.
+## Answering an urgent lookup in one request
 
 One lookup may be rare, and still be what someone waits on. Name it, and it takes a single request:
 
@@ -72,14 +78,27 @@ only in a line of its own:
 
     Urgent: 3 requests before and 1 after.
 
-Bringing it down to one is also reason enough to save a new arrangement, but neither total may rise
-above the old file's for it. If the header and the path's records exceed the window, or no plan is
-found that keeps to that rule, you get the file that you would without `--urgent`, and a note on
-standard error. The exit code is still 0. A path that's malformed or finds nothing is refused.
+If the header and the path's records exceed the window, or no plan for it is found that may be saved,
+you get the file that you would without `--urgent`, and a note on standard error. The exit code is
+still 0. A path that's malformed or finds nothing is refused.
+
+## Which file is saved
+
+The examples' total of requests and that of the patterns' readers are judged apart. A new arrangement
+is saved only if neither total rises above the old file's, and either one of them falls or the urgent
+lookup comes down to one request. Otherwise the output has the same bytes as the old file.
+
+If the plan for all the readers would raise a total, more plans are tried that give its readers more
+weight. So there's no need to repeat a short log to keep it from being crowded out.
 
 An allowance never gives a worse file than none. Files rank by whether the urgent lookup takes one
 request, then by the two totals added, and then by size. To be sure of that, a run with patterns or
-an urgent path is also planned without its allowance, and the better file is saved.
+an urgent path is also planned without its allowance, and the better file is saved. NOTES.md has each
+step of the choice.
+
+## Options and exit codes
+
+Besides `-o FILE`, which names its output, `arrange` takes these options.
 
 | Option | Default | Meaning |
 |-|-|-|
@@ -93,6 +112,8 @@ A second `--patterns` or `--urgent` is refused. For any other option, the last o
 are powers of 1,024. The exit code is 1 if `get` finds nothing, 2 for a bad option or input, and 3 if
 the output can't be written.
 
+## Time and memory
+
 Both files are held in memory. On four cores, a 1 GB file with a million examples took 18 s and 2.7
 GB. One of 11 million tiny records took about the same. An urgent path and an allowance together
 take more plans, so the 1 GB file then took 55 s and 5 GB.
@@ -103,7 +124,7 @@ to expand. With mostly one name to a path, arranging took 11.3 GB. Those names a
 limit doesn't count their bytes,** so names of 200 bytes take 2.7 GB for every 10 million. If the first
 plan would raise a total, up to 26 more are tried, and the demo then took 4 minutes with no allowance.
 
-## Its inputs
+## The inputs and the file format
 
 **Examples** have one reader on each line: the paths that it looks up, with spaces between them.
 Repeat a line to give it more weight. A path names the links to follow from the root, with `%20` for
@@ -147,7 +168,7 @@ left to right, each trying names in ascending order of their bytes. Patterns tha
 lacks a byte that it needs, it makes one request, from that byte on: for a window of bytes, or for
 the rest of the record if that's more. It keeps what it has fetched until its line ends.
 
-## What's proved
+## What's proved, and what's only tested
 
 **Checked on every run.** The planner and the writer aren't proved. `arrange` checks their work,
 and saves either a file that passes or the old bytes. It's proved that, either way:
@@ -176,7 +197,7 @@ urgent path that fits in the window. This much is proved: if planning for the
 examples alone would lower one total and raise neither, you don't get the old bytes back, unless
 that's to keep an urgent lookup at one request.
 
-**Proved of the code itself:**
+**Proved of the code itself.** These hold for every input:
 
 - A file is accepted if it follows the format above, and refused if it doesn't. No bytes can crash
   that check, short of running out of memory.
@@ -196,25 +217,35 @@ that's to keep an urgent lookup at one request.
 **Where the proofs stop.** They begin once the command line, paths, examples and patterns have been
 read from text. That reading is only tested. They also trust the code that picks out the root's offset
 and a record's fields (`root_offset`, `at`, `target` and `name_at`), and the plain definitions in
-src/file.stet, src/record.stet, src/lookup.stet, src/reading.stet, src/filling.stet and
-src/rules.stet. To check those, the program is tested against bytes and counts worked by hand, and a
-separate reader in Python.
+src/file.stet, src/record.stet, src/lookup.stet, src/reading.stet, src/filling.stet, src/rules.stet
+and src/ranking.stet. To check those, the program is tested against bytes and counts worked by hand, a
+separate reader in Python, and a slow model of which file is saved.
 
-**Also only tested:** that the plans are good and the same each time, that a crash leaves the old
-output or the new, that nothing printed ends up in the output, how `pack` reads a listing and what it
-writes, exit codes, the text of reports, messages and `expand`'s lines, the two limits on
-patterns, and the options' defaults.
+**Only tested.** Tests alone check that the plans are good and the same each time, which of the plans
+that pass is chosen, that a crash leaves the old output or the new, and that nothing printed ends up in
+the output. The same goes for how `pack` reads a listing and what it writes, the exit codes, the text
+of reports, messages and `expand`'s lines, the two limits on patterns, and the options' defaults.
 
-## How it plans
+## How the code is laid out
 
-src/patterns.stet reads the patterns, and src/expansion.stet turns them into more examples.
-src/planner.stet runs these steps for a few group sizes, and keeps the best result.
+src/main.stet has the five commands, and src/command/ has their options, inputs, output and errors.
+src/patterns.stet reads the patterns, and src/expansion.stet finds the readers that they stand for.
+The file, all of its readers and the limits then make up a job, in src/job.stet.
 
-1. src/traffic.stet follows the examples, and finds which records must be read before which.
+src/arrange.stet has the main claims. src/choice.stet decides which plans to try and which file to
+save, and src/arranged.stet ranks those files. For each plan, src/planner.stet runs these steps for a
+few group sizes, and keeps the best result.
+
+1. src/traffic.stet follows the readers, and finds which records must be read before which.
 2. src/groups.stet cuts that tree into groups that each fit in one request. An urgent path's records
    all go in the first.
 3. src/paging.stet merges and orders the groups by what readers fetch in succession.
 4. src/copies.stet spends the allowance where it saves the most requests for each byte.
 
 src/layout.stet writes the result, and src/audit.stet checks it without trusting any of them.
-src/arrange.stet chooses between plans and has the main claims, and src/proofs/ has their lemmas.
+src/proofs/ has the lemmas.
+
+Each module's tests are beside it, and src/model.tests is their model of which file is saved. The tests
+in src/scenes/ run whole commands on a simulated machine, and the scripts in test/ run the built
+program. `stet prove --thorough` checks the proofs, and `stet test --thorough --scripts` runs all of
+those tests. slow/names.sh takes about a minute and 8 GB, so it's run by hand.
